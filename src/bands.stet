@@ -1,0 +1,111 @@
+// The rules for sharing bands.
+import ./geometry { Separation, are_too_close }
+import ./layout { Band, Beam, Layout }
+
+// Beams that are too close never share a band, and every band that's in use exists.
+pub spec fn has_no_clash(layout: Layout) -> Bool {
+  every at, beam in layout.beams {
+    if beam.band is some(band) {
+      band < layout.band_count and not is_blocked(layout, at, band)
+    }
+  }
+}
+
+// A beam goes without a band only if its neighbors use every one.
+pub spec fn wastes_no_band(layout: Layout) -> Bool {
+  every at in 0..layout.beams.size { has_band_if_possible(layout, at) }
+}
+
+spec fn has_band_if_possible(layout: Layout, at: Int) -> Bool {
+  layout.beams[at].band is not none
+    or every band in 0..layout.band_count { is_blocked(layout, at, band) }
+}
+
+spec fn is_blocked(layout: Layout, at: Int, band: Int) -> Bool {
+  any other, beam in layout.beams {
+    other != at
+      and beam.band is some(used)
+      and used == band
+      and are_too_close(layout.beams[at].spot, beam.spot, layout.separation)
+  }
+}
+
+pub spec fn differ_only_in_bands(a: Layout, b: Layout) -> Bool {
+  a.band_count == b.band_count
+    and a.separation == b.separation
+    and a.beams.size == b.beams.size
+    and every at, beam in a.beams {
+      beam.number == b.beams[at].number
+        and beam.spot == b.beams[at].spot
+        and beam.capacity == b.beams[at].capacity
+    }
+}
+
+// Whether no neighbor of this beam uses the band.
+pub fn is_free(layout: Layout, at: Size, band: Band) -> Bool {
+  require at < layout.beams.size
+  claim result == not is_blocked(layout, at, band)
+
+  for other, beam in layout.beams {
+    if beam.band == some(band) and layout.are_neighbors(at, other) { return false }
+  }
+
+  true
+}
+
+fn first_free(layout: Layout, at: Size) -> Band? {
+  require at < layout.beams.size
+  claim if result is some(band) {
+    band < layout.band_count and not is_blocked(layout, at, band)
+  }
+
+  claim if result is none {
+    every band in 0..layout.band_count { is_blocked(layout, at, band) }
+  }
+
+  for band in 0..layout.band_count {
+    if is_free(layout, at, band) { return band }
+  }
+
+  none
+}
+
+// Makes any layout follow the rules. Beams keep the bands that they have, unless those clash.
+pub fn settle_bands(edit layout: Layout) {
+  claim has_no_clash(layout), wastes_no_band(layout)
+  claim differ_only_in_bands(layout, old layout)
+
+  drop_clashes(edit layout)
+  hand_out_free_bands(edit layout)
+}
+
+// Of two beams that clash, the later one gives way.
+fn drop_clashes(edit layout: Layout) {
+  claim has_no_clash(layout)
+  claim differ_only_in_bands(layout, old layout)
+
+  for at in reverse 0..layout.beams.size {
+    invariant differ_only_in_bands(layout, old layout)
+    invariant every done in at..layout.beams.size {
+      if layout.beams[done].band is some(band) {
+        band < layout.band_count and not is_blocked(layout, done, band)
+      }
+    }
+
+    band = layout.beams[at].band else continue
+    if band >= layout.band_count or not is_free(layout, at, band) { layout.beams[at].band = none }
+  }
+}
+
+fn hand_out_free_bands(edit layout: Layout) {
+  proved require has_no_clash(layout)
+  claim has_no_clash(layout), wastes_no_band(layout)
+  claim differ_only_in_bands(layout, old layout)
+
+  for at in 0..layout.beams.size {
+    invariant differ_only_in_bands(layout, old layout), has_no_clash(layout)
+    invariant every done in 0..at { has_band_if_possible(layout, done) }
+
+    if layout.beams[at].band is none { layout.beams[at].band = first_free(layout, at) }
+  }
+}

@@ -1,0 +1,21 @@
+// The beams that the planner has placed, and the bands that they have to share.
+import ./geometry { Separation, Spot, are_too_close }
+import ./towns { Mbps }
+
+// Bands are named by the letters A to Z.
+pub const max_bands = 26
+
+pub type Band = Int where 0 <= it < max_bands
+pub type BandCount = Int where 1 <= it <= max_bands
+pub type BeamNumber = Int where it >= 1
+
+pub data Beam { number: BeamNumber, spot: Spot, capacity: Mbps, band: Band? = none }
+
+pub data Layout { beams: List<Beam> = [], band_count: BandCount = 4, separation: Separation = 50 }
+
+// Whether the beams at these two positions are too close to share a band.
+pub fn Layout.are_neighbors(self, a: Size, b: Size) -> Bool {
+  require a < @beams.size, b < @beams.size
+
+  a != b and are_too_close(@beams[a].spot, @beams[b].spot, @separation)
+}
