@@ -21,3 +21,29 @@ pub fn layout_of(beams: [Beam], band_count: Int, separation: Int = 0) -> Layout 
     separation,
   }
 }
+
+pub fn town(x: Coordinate, y: Coordinate, demand: Mbps, name: Str = "Ash") -> Town {
+  Town { name, place: Point { x, y }, demand }
+}
+
+// Generated towns and beams are kept close together, so that they often overlap.
+pub type Small = Int where 0 <= it <= 12
+
+pub data SmallTown { x: Small, y: Small, demand: Small }
+pub data SmallBeam { x: Small, y: Small, size: Small, capacity: Small, band: Small? }
+
+pub fn towns_from(drawn: [SmallTown]) -> List<Town> {
+  drawn.map(small => town(small.x, small.y, small.demand))
+}
+
+pub fn beams_from(drawn: [SmallBeam]) -> List<Beam> {
+  drawn.map(
+    small => beam(
+      small.x,
+      small.y,
+      small.size + 1,
+      small.capacity,
+      small.band.map(band => Band(band)),
+    )
+  )
+}

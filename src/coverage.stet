@@ -1,0 +1,57 @@
+// Which beams reach which towns, as a flow network. Demand flows from a source through the towns to
+// the beams that cover them, and on to a sink, so a maximum flow meets as much of it as can be met.
+import graph { Flow, Network }
+import ./layout { Beam }
+import ./towns { Town }
+
+const source = 0
+const sink = 1
+const first_town_node = 2
+
+// The part of a town's demand that one beam carries. Both are given by their positions.
+pub data Share { town: Size, beam: Size, mbps: Size }
+
+// `links` has a town and a beam that covers it. The network's edges are those links, then one into
+// each town, and then one out of each beam.
+pub type Coverage { links: List<(Size, Size)>, network: Network }
+
+pub fn Coverage.new(towns: [Town], beams: [Beam]) -> Coverage {
+  var links = List<(Size, Size)>()
+  for town_at, town in towns {
+    for beam_at, beam in beams {
+      if beam.spot.covers(town.place) { links.push((town_at, beam_at)) }
+    }
+  }
+
+  first_beam_node = first_town_node + towns.size
+  var edges: List<(Int, Int)> =
+    links.map(((town, beam)) => (first_town_node + town, first_beam_node + beam))
+  for town in 0..towns.size { edges.push((source, first_town_node + town)) }
+  for beam in 0..beams.size { edges.push((first_beam_node + beam, sink)) }
+
+  network = Network.from_edges(first_beam_node + beams.size, edges)
+    else panic("the beams cover more than a billion towns between them")
+  Coverage { links, network }
+}
+
+// Takes the towns and beams that this was made from, though the bands may have changed.
+pub fn Coverage.max_flow(self, towns: [Town], beams: [Beam]) -> Flow {
+  // A link is never the limit, so a minimum cut crosses only towns and beams.
+  var limits = List.filled(@links.size, u32.max_value())
+  for town in towns { limits.push(u32(town.demand)) }
+  for beam in beams {
+    limits.push(if beam.band is none { 0 } else { u32(beam.capacity) })
+  }
+
+  @network.max_flow(source, sink, limits)
+}
+
+pub fn Coverage.shares(self, flow: Flow) -> List<Share> {
+  var shares = List<Share>()
+  for edge, (town, beam) in @links {
+    mbps = flow.edge_flows[edge]
+    if mbps > 0 { shares.push(Share { town, beam, mbps }) }
+  }
+
+  shares
+}

@@ -1,0 +1,58 @@
+import ./samples { SmallBeam, SmallTown, beam, beams_from, town, towns_from }
+import ./towns { max_mbps }
+
+test "a town in an overlap makes room for one that only a single beam reaches" {
+  service = divide_demand(
+    [town(10, 0, 120), town(-5, 0, 80)],
+    [beam(0, 0, 10, band: 0), beam(20, 0, 10, band: 1)],
+  )
+  expect service.shares == [
+    Share { town: 0, beam: 0, mbps: 20 },
+    Share { town: 0, beam: 1, mbps: 100 },
+    Share { town: 1, beam: 0, mbps: 80 },
+  ]
+  expect service.loads == [100, 100] and service.unserved == [0, 0]
+}
+
+test "a full beam leaves a town short, and an uncovered town gets nothing" {
+  service = divide_demand([town(0, 0, 130), town(50, 0, 7)], [beam(0, 0, 10, band: 0)])
+  expect service.served == [100, 0] and service.unserved == [30, 7]
+}
+
+test "a beam without a band serves nobody" {
+  service = divide_demand([town(0, 0, 30)], [beam(0, 0, 10)])
+  expect service == Service { shares: [], loads: [0], served: [0], unserved: [30] }
+}
+
+test "totals may pass 32 bits" {
+  service =
+    divide_demand(List.filled(9, town(0, 0, max_mbps)), List.filled(8, beam(0, 0, 1, max_mbps, 0)))
+  expect service.loads.sum() == 8 * max_mbps and service.unserved.sum() == max_mbps
+}
+
+// By Hall's theorem, what has to go unserved is the most by which any group of towns wants more
+// than all the working beams over that group can carry.
+fn least_unserved(towns: [Town], beams: [Beam]) -> Int {
+  var worst = 0
+  for members in 0..(1 << towns.size) {
+    var group = List<Town>()
+    for at, member in towns {
+      if ((members >> at) & 1) == 1 { group.push(member) }
+    }
+
+    over = beams.filter(
+      one => one.band is not none and group.any(member => one.spot.covers(member.place))
+    )
+    worst = max(worst, group.sum(member => member.demand) - over.sum(one => one.capacity))
+  }
+
+  worst
+}
+
+test "as much demand as possible is met" (
+  drawn_towns: List<SmallTown>,
+  drawn_beams: List<SmallBeam>,
+) {
+  (towns, beams) = (towns_from(drawn_towns.first_items(8)), beams_from(drawn_beams))
+  expect divide_demand(towns, beams).unserved.sum() == least_unserved(towns, beams)
+}
