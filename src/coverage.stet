@@ -55,3 +55,18 @@ pub fn Coverage.shares(self, flow: Flow) -> List<Share> {
 
   shares
 }
+
+// A group of towns, and the beams that they all depend on, marked by their positions.
+pub data Bottleneck { has_town: List<Bool>, has_beam: List<Bool> }
+
+// The towns that compete for full beams or have none, which is the flow's minimum cut.
+pub fn find_bottleneck(flow: Flow, towns: [Town], beams: [Beam]) -> Bottleneck {
+  nodes = flow.is_source_side[first_town_node..]
+  Bottleneck {
+    has_town: nodes[..towns.size],
+    has_beam: List.filled_by(
+      beams.size,
+      at => nodes[towns.size + at] and beams[at].band is not none,
+    ),
+  }
+}

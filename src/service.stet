@@ -1,5 +1,7 @@
 // Divides each town's demand among the beams that can serve it.
-import ./coverage { Coverage, Share }
+part service_bound
+
+import ./coverage { Bottleneck, Coverage, Share, find_bottleneck }
 import ./layout { Beam }
 import ./towns { Town }
 
@@ -58,10 +60,13 @@ pub spec fn is_sound(service: Service, towns: [Town], beams: [Beam]) -> Bool {
 
 pub fn divide_demand(towns: [Town], beams: [Beam]) -> Service {
   claim is_sound(result, towns, beams)
+  claim is_best(result.shares, towns, beams)
 
   coverage = Coverage(towns, beams)
   flow = coverage.max_flow(towns, beams)
-  tally(coverage.shares(flow), towns, beams)
+  service = tally(coverage.shares(flow), towns, beams)
+  confirm_best(service.shares, find_bottleneck(flow, towns, beams), towns, beams)
+  service
 }
 
 // The flow solver makes no claims about its answer, so each share is checked as it's entered.

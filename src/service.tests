@@ -56,3 +56,10 @@ test "as much demand as possible is met" (
   (towns, beams) = (towns_from(drawn_towns.first_items(8)), beams_from(drawn_beams))
   expect divide_demand(towns, beams).unserved.sum() == least_unserved(towns, beams)
 }
+
+test "a bottleneck has to include every working beam over its towns" {
+  towns = [town(0, 0, 150)]
+  one_beam = Bottleneck { has_town: [true], has_beam: [true, false] }
+  expect is_closed(one_beam, towns, [beam(0, 0, 5, band: 0), beam(0, 0, 5)])
+  expect not is_closed(one_beam, towns, [beam(0, 0, 5, band: 0), beam(0, 0, 5, band: 1)])
+}
