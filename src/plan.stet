@@ -1,0 +1,69 @@
+// A layout with its bands settled and its towns divided. The screen and the beam list both come
+// from a Plan, and there's no way to make one that breaks a rule.
+import ./bands { differ_only_in_bands, has_no_clash, settle_bands, wastes_no_band }
+import ./geometry { overlap_is_too_close }
+import ./layout { Layout }
+import ./service { Service, divide_demand, is_best, is_sound }
+import ./towns { Town }
+
+pub type Plan {
+  pub readonly towns: Frozen<List<Town>>,
+  pub readonly layout: Layout,
+  pub readonly service: Service,
+  // The positions of the towns that are left short, with the largest shortfall first.
+  pub readonly short_towns: List<Size>,
+}
+  claim has_no_clash(@layout), wastes_no_band(@layout)
+  claim is_sound(@service, @towns.value, @layout.beams)
+  claim is_best(@service.shares, @towns.value, @layout.beams)
+
+pub fn Plan.new(take towns: Frozen<List<Town>>, wanted: Layout) -> Plan {
+  claim result.towns == towns, differ_only_in_bands(result.layout, wanted)
+
+  var layout = wanted
+  settle_bands(edit layout)
+  service = divide_demand(towns.value, layout.beams)
+  short_towns = rank_shortfalls(service.unserved)
+  Plan { towns, layout, service, short_towns }
+}
+
+fn rank_shortfalls(unserved: [Size]) -> List<Size> {
+  var short = List<Size>()
+  for at, mbps in unserved {
+    if mbps > 0 { short.push(at) }
+  }
+
+  short.sort_by_int(at => -unserved[at])
+  short
+}
+
+// No customer, wherever they are, hears two beams on one band.
+pub proof fn no_place_is_jammed(plan: Plan, place: geometry.Point, a: Size, b: Size) {
+  require a < b < plan.layout.beams.size
+  require plan.layout.beams[a].spot.covers(place), plan.layout.beams[b].spot.covers(place)
+  claim plan.layout.beams[a].band is none or plan.layout.beams[a].band != plan.layout.beams[b].band
+
+  overlap_is_too_close(
+    plan.layout.beams[a].spot,
+    plan.layout.beams[b].spot,
+    plan.layout.separation,
+    place,
+  )
+}
+
+// Why a town is left short.
+pub table Cause | text: Str {
+  no_beam       | "no beam"
+  no_band       | "no band"
+  full          | "beams full"
+}
+
+// Returns none if the town has all that it wants.
+pub fn Plan.cause_of_shortfall(self, town: Size) -> Cause? {
+  require town < @towns.value.size
+
+  if @service.unserved[town] == 0 { return none }
+  over = @layout.beams.filter(beam => beam.spot.covers(@towns.value[town].place))
+  if over.is_empty() { return :no_beam }
+  if over.all(beam => beam.band is none) { :no_band } else { :full }
+}
