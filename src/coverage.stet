@@ -46,6 +46,9 @@ pub fn Coverage.max_flow(self, towns: [Town], beams: [Beam]) -> Flow {
   @network.max_flow(source, sink, limits)
 }
 
+// A rough count of the visits that `max_flow` makes, as it passes over each edge several times.
+pub fn Coverage.work_per_flow(self) -> Int { 10 * @network.edge_count }
+
 pub fn Coverage.shares(self, flow: Flow) -> List<Share> {
   var shares = List<Share>()
   for edge, (town, beam) in @links {

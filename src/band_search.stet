@@ -1,0 +1,146 @@
+// Looks for a choice of bands that meets more demand, by simulated annealing. It only proposes: a
+// Plan settles whatever comes out of here, so no rule depends on the search.
+import random
+import ./bands { settle_bands }
+import ./coverage { Coverage }
+import ./layout { Band, Beam, Layout }
+import ./towns { Town }
+
+// The search runs after each key, so it's limited to about this many visits to a beam or a link for
+// each goal. Counting work and not time, with a fixed seed, gives every machine the same answer.
+const work_per_goal = 2_000_000
+const max_steps_per_beam = 200
+const seed = 1
+
+// The search pursues these in turn. The first two are quick to measure, so they get many more
+// steps, but only the last one knows that overlapping beams compete for the same towns.
+type Goal = most_beams | most_demand_in_reach | most_served
+
+type Search {
+  towns: [Town],
+  coverage: Coverage,
+  band_count: Int,
+  neighbors: List<List<Size>>,
+  // What each beam would carry if it were the only one.
+  lone_loads: List<Int>,
+}
+
+// Bands change only if that meets more demand, or as much with fewer beams left out. So colors
+// don't jump about while the planner nudges a beam.
+pub fn improve_bands(towns: [Town], edit layout: Layout) {
+  settle_bands(edit layout)
+  if count_with_band(layout.beams) == layout.beams.size { return }
+
+  search = Search(towns, layout)
+  var best = search.merit(:most_served, layout.beams)
+  for goal in Goal.all {
+    found = search.anneal(goal, layout.beams)
+    merit = search.merit(:most_served, found)
+    if merit > best { (best, layout.beams) = (merit, found) }
+  }
+}
+
+fn count_with_band(beams: [Beam]) -> Int { beams.count(beam => beam.band is not none) }
+
+fn positions_where(count: Size, is_wanted: fn(Size) -> Bool) -> List<Size> {
+  var positions = List<Size>()
+  for at in 0..count {
+    if is_wanted(at) { positions.push(at) }
+  }
+
+  positions
+}
+
+fn Search.new(towns: [Town], layout: Layout) -> Search {
+  from towns
+
+  count = layout.beams.size
+  Search {
+    towns,
+    coverage: Coverage(towns, layout.beams),
+    band_count: layout.band_count,
+    neighbors: List.filled_by(
+      count,
+      at => positions_where(count, other => layout.are_neighbors(at, other)),
+    ),
+    lone_loads: layout.beams.map(beam => lone_load(beam, towns)),
+  }
+}
+
+fn lone_load(beam: Beam, towns: [Town]) -> Int {
+  min(beam.capacity, towns.sum(town => if beam.spot.covers(town.place) { town.demand } else { 0 }))
+}
+
+// The score for this goal, and then the number of beams that have a band.
+fn Search.merit(self, goal: Goal, beams: [Beam]) -> (Int, Int) {
+  working = count_with_band(beams)
+  score = match goal {
+    :most_beams => working
+    :most_demand_in_reach => @demand_in_reach(beams)
+    :most_served => @coverage.max_flow(@towns, beams).total
+  }
+
+  (score, working)
+}
+
+fn Search.demand_in_reach(self, beams: [Beam]) -> Int {
+  var total = 0
+  for at, beam in beams {
+    if beam.band is not none { total += @lone_loads[at] }
+  }
+
+  total
+}
+
+fn Search.step_count(self, goal: Goal) -> Int {
+  beam_count = @neighbors.size
+  degree = @neighbors.sum(near => near.size) / beam_count
+  work_to_move = beam_count + degree * degree
+  work_to_score = if goal is :most_served { @coverage.work_per_flow() } else { beam_count }
+  min(max_steps_per_beam * beam_count, work_per_goal / (work_to_move + work_to_score))
+}
+
+// Returns the best beams that a random walk comes across. The walk may take a step that loses some
+// of the score, but is less and less likely to as it goes on.
+fn Search.anneal(self, goal: Goal, start: [Beam]) -> List<Beam> {
+  var rng = random.new(seed)
+  var current = copy start, merit = @merit(goal, start)
+  var best = copy start, best_merit = merit
+  typical_beam = if goal is :most_beams { 1.0 } else { F64(@lone_loads.sum()) / F64(start.size) }
+  steps = @step_count(goal)
+  for step in 0..steps {
+    left_out = positions_where(current.size, at => current[at].band is none)
+    chosen = rng.choice(left_out) else break
+    var trial = copy current
+    @seize_band(edit trial, chosen, rng.below(@band_count))
+
+    trial_merit = @merit(goal, trial)
+    temperature = 0.4 * typical_beam * F64(steps - step) / F64(steps)
+    loss = merit.0 - trial_merit.0
+    if loss > 0 and rng.float() >= (-F64(loss) / temperature).exp() { continue }
+
+    (current, merit) = (trial, trial_merit)
+    if merit > best_merit { (best, best_merit) = (current, merit) }
+  }
+
+  best
+}
+
+// Gives a beam a band at its neighbors' expense. They move to another if they can, and the band
+// that they lost may then be free for beams beyond them.
+fn Search.seize_band(self, edit beams: List<Beam>, chosen: Size, band: Band) {
+  evicted = @neighbors[chosen].filter(near => beams[near].band == some(band))
+  for at in evicted { beams[at].band = none }
+  beams[chosen].band = band
+
+  for at in evicted {
+    for other_band in 0..@band_count { @offer_band(edit beams, at, other_band) }
+    for beyond in @neighbors[at] { @offer_band(edit beams, beyond, band) }
+  }
+}
+
+fn Search.offer_band(self, edit beams: List<Beam>, at: Size, band: Band) {
+  if beams[at].band is none and @neighbors[at].all(near => beams[near].band != some(band)) {
+    beams[at].band = band
+  }
+}

@@ -1,0 +1,67 @@
+import ./plan { Plan }
+import ./samples { SmallBeam, SmallTown, beam, beams_from, layout_of, town, towns_from }
+import ./service { divide_demand }
+
+fn searched(towns: [Town], take layout: Layout) -> Plan {
+  improve_bands(towns, edit layout)
+  plan = Plan(Frozen.of(copy towns), layout)
+  expect plan.layout == layout  // The search left nothing for the plan to mend.
+  plan
+}
+
+test "it gets out of a corner that first come, first served paints itself into" {
+  row = [beam(0, 0, 6), beam(30, 0, 6), beam(10, 0, 6), beam(20, 0, 6)]
+  expect count_with_band(searched([], layout_of(row, 2)).layout.beams) == 4
+}
+
+test "a wide beam gives way to two narrow ones only if they carry more" {
+  layout = layout_of([beam(0, 0, 50), beam(-30, 0, 5), beam(30, 0, 5)], 1)
+  expect searched([town(-30, 0, 70), town(30, 0, 70)], layout).service.loads == [0, 70, 70]
+  expect searched([town(-30, 0, 30), town(0, 0, 5)], layout).service.loads == [35, 0, 0]
+}
+
+test "a beam that only repeats another gives up its band" {
+  layout = layout_of([beam(0, 0, 5), beam(0, 0, 5), beam(9, 0, 5)], 2)
+  expect searched([town(0, 0, 90), town(12, 0, 3)], layout).service.unserved == [0, 0]
+}
+
+test "four bands are enough for a honeycomb, in whatever order it was placed" {
+  var cells = List.filled_by(64, at => beam(at % 8 * 100 + at / 8 % 2 * 50, at / 8 * 87, 58))
+  var rng = random.new(each(0..5))
+  rng.shuffle(edit cells)
+  expect count_with_band(searched([], layout_of(cells, 4)).layout.beams) == 64
+}
+
+test "bands change only for the better" (
+  drawn_towns: List<SmallTown>,
+  drawn_beams: List<SmallBeam>,
+) {
+  towns = towns_from(drawn_towns.first_items(8))
+  before = Plan(Frozen.of(towns), layout_of(beams_from(drawn_beams.first_items(6)), 2))
+  after = searched(towns, before.layout)
+  expect after.layout == before.layout
+    or (after.service.served.sum(), count_with_band(after.layout.beams))
+      > (before.service.served.sum(), count_with_band(before.layout.beams))
+}
+
+// Tries every way to give bands to the beams from `next` on, which have none.
+fn most_possible(towns: [Town], take layout: Layout, next: Size) -> Int {
+  if next == layout.beams.size { return divide_demand(towns, layout.beams).served.sum() }
+  var most = most_possible(towns, layout, next + 1)
+  for band in 0..layout.band_count {
+    if not bands.is_free(layout, next, band) { continue }
+    layout.beams[next].band = band
+    most = max(most, most_possible(towns, layout, next + 1))
+  }
+
+  most
+}
+
+// The search doesn't promise the best answer, so this measures it on a fixed set of maps.
+test "it finds the best bands for a hundred small maps" {
+  var rng = random.new(each(0..100))
+  towns = List.filled_by(20, _ => town(rng.below(100), rng.below(100), rng.below(60)))
+  beams = List.filled_by(8, _ => beam(rng.below(100), rng.below(100), 10 + rng.below(30)))
+  layout = layout_of(beams, 1 + rng.below(3), 5)
+  expect searched(towns, layout).service.served.sum() == most_possible(towns, layout, 0)
+}
