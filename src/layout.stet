@@ -19,3 +19,11 @@ pub fn Layout.are_neighbors(self, a: Size, b: Size) -> Bool {
 
   a != b and are_too_close(@beams[a].spot, @beams[b].spot, @separation)
 }
+
+pub fn band_name(band: Band) -> Text { "{Char(u8('A' + band))}" }
+
+pub fn parse_band(name: Str) -> Band? {
+  upper = name.upper_ascii()
+  [letter] = upper.bytes else return none
+  Band.of(Int(letter) - 'A')
+}

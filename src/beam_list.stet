@@ -1,0 +1,99 @@
+// The CSV file that a plan is saved in. It has a row for each beam, and every row repeats the band
+// count and the separation, so that it stays one plain table.
+import csv
+import ./geometry { Coordinate, Point, Radius, Separation, Spot }
+import ./layout { Band, BandCount, Beam, BeamNumber, Layout, band_name, parse_band }
+import ./plan { Plan }
+import ./towns { Mbps }
+
+const no_band = "none"
+
+data Row {
+  beam: BeamNumber,
+  x_km: Coordinate,
+  y_km: Coordinate,
+  radius_km: Radius,
+  capacity_mbps: Mbps,
+  band: Text,
+  load_mbps: Size?,
+  band_count: BandCount,
+  separation_km: Separation,
+}
+
+Row is csv.Csv { is_saved = true }
+
+pub type Problem =
+  | wrong_columns
+  | repeated_beam(BeamNumber)
+  | bad_band(BeamNumber)
+  | settings_differ(BeamNumber)
+
+pub Problem is Shown {
+  fn text(self) -> LogLine {
+    match self {
+      :wrong_columns => "its columns aren't those of a beam list"
+      :repeated_beam(number) => "beam {number} is listed twice"
+      :bad_band(number) => "beam {number} needs a letter or \"none\" as its band"
+      :settings_differ(number) =>
+        "beam {number} has a different band_count or separation_km from the first row"
+    }
+  }
+}
+
+pub fn format_beam_list(plan: Plan) -> Text {
+  var writer = csv.Writer.for_programs(',', line_ending: :lf)
+  writer.write_header<Row>()
+  for at, beam in plan.layout.beams {
+    row = Row {
+      beam: beam.number,
+      x_km: beam.spot.center.x,
+      y_km: beam.spot.center.y,
+      radius_km: beam.spot.radius,
+      capacity_mbps: beam.capacity,
+      band: if beam.band is some(band) { band_name(band) } else { no_band },
+      load_mbps: plan.service.loads[at],
+      band_count: plan.layout.band_count,
+      separation_km: plan.layout.separation,
+    }
+
+    writer.write_record(row) catch _ { panic("every row can be written") }
+  }
+
+  writer.take_text()
+}
+
+// Loads are ignored, since a Plan works them out again. An extra column is refused, because the
+// next save would drop it. That also keeps some other table, such as the towns, from being
+// overwritten.
+pub fn parse_beam_list(text: Str) -> Layout {
+  var layout = Layout {}
+  if text.is_blank() { return layout }
+
+  var reader = csv.named_reader(text, csv.guess_separator(text))
+  reader.rename_columns(name => name.trim())
+  if reader.names.sorted() != csv.column_names<Row>().sorted() { fail Problem.wrong_columns }
+
+  while reader.next() {
+    row = reader.decode<Row>(csv.RecordOptions { trim_cells: true })
+    if layout.beams.is_empty() {
+      (layout.band_count, layout.separation) = (row.band_count, row.separation_km)
+    } else if row.band_count != layout.band_count or row.separation_km != layout.separation {
+      fail Problem.settings_differ(row.beam)
+    }
+
+    if layout.beams.any(beam => beam.number == row.beam) { fail Problem.repeated_beam(row.beam) }
+    layout.beams.push(Beam {
+      number: row.beam,
+      spot: Spot { center: Point { x: row.x_km, y: row.y_km }, radius: row.radius_km },
+      capacity: row.capacity_mbps,
+      band: row.read_band(),
+    })
+  }
+
+  layout
+}
+
+fn Row.read_band(self) -> Band? {
+  if @band.is_empty() or @band == no_band { return none }
+  some(parse_band(@band) else fail Problem.bad_band(@beam))
+}

@@ -1,0 +1,52 @@
+import ./samples { SmallBeam, SmallTown, beam, beams_from, layout_of, town, towns_from }
+
+const header = "beam,x_km,y_km,radius_km,capacity_mbps,band,load_mbps,band_count,separation_km\n"
+
+test "the list has each beam's band and load" {
+  layout = layout_of([beam(-5, 7, 10, band: 1), beam(9, 0, 3, 40), beam(0, 0, 1)], 2, 25)
+  plan = Plan(Frozen.of([town(-5, 7, 64), town(9, 0, 70)]), layout)
+  expect format_beam_list(plan)
+    == "{header}1,-5,7,10,100,B,64,2,25\n2,9,0,3,40,A,40,2,25\n3,0,0,1,100,none,0,2,25\n"
+}
+
+test "a list reads back as the plan that was saved" (
+  drawn_towns: List<SmallTown>,
+  drawn_beams: List<SmallBeam>,
+  any_beam: Beam,
+  band_count: BandCount,
+  separation: Separation,
+) {
+  towns = Frozen.of(towns_from(drawn_towns))
+  saved = Plan(towns, layout_of(beams_from(drawn_beams) + [any_beam], band_count, separation))
+  expect Plan(towns, parse_beam_list(format_beam_list(saved))) == saved
+}
+
+test "a list that's written by hand may leave bands and loads blank" {
+  expect parse_beam_list("{header}1, 0, 0, 5, 100, , , 3, 9\n2,0,0,5,100,z,,3,9\n")
+    == layout_of([beam(0, 0, 5), beam(0, 0, 5, band: 25)], 3, 9)
+}
+
+test "a list may be empty" { expect parse_beam_list(each("", "\n", header)) == Layout {} }
+
+test "a list that's wrong is refused" {
+  first = "{header}1,0,0,5,100,A,0,3,9\n"
+  expect parse_beam_list("{first}1,0,0,5,100,B,0,3,9") fails Problem.repeated_beam(1)
+  expect parse_beam_list(
+    "{first}2,0,0,5,100,{each("AB", "1", "[", "é")},0,3,9"
+  ) fails Problem.bad_band(2)
+  expect parse_beam_list(
+    "{first}2,0,0,5,100,B,0,{each("4,9", "3,8")}"
+  ) fails Problem.settings_differ(2)
+  expect parse_beam_list("{first}2,0,0,0,100,B,0,3,9") fails csv.RecordError {
+    column: "radius_km",
+    line: 3,
+    ..,
+  }
+}
+
+test "any other table is refused, even if it has no rows" {
+  expect parse_beam_list(
+    each("shopping list", "name,x_km,y_km,demand_mbps\n")
+  ) fails Problem.wrong_columns
+  expect parse_beam_list("note,{header}") fails Problem.wrong_columns
+}
