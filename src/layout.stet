@@ -27,3 +27,8 @@ pub fn parse_band(name: Str) -> Band? {
   [letter] = upper.bytes else return none
   Band.of(Int(letter) - 'A')
 }
+
+// The beam's number and band, such as 3B, or 3! if it has no band.
+pub fn Beam.tag(self) -> Text {
+  if @band is some(band) { "{@number}{band_name(band)}" } else { "{@number}!" }
+}

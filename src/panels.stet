@@ -1,0 +1,112 @@
+// The parts of the screen that give the plan in words and numbers.
+import extra/term_ui as ui
+import extra/tui { Style }
+import ./layout { band_name }
+import ./palette { band_badge }
+import ./plan { Plan }
+
+pub const muted = Style { dim: true }
+pub const alarm = Style { color: :red, bold: true }
+
+const beam_columns = [
+  ui.TableColumn { title: "#", width: :fit, align: :right },
+  ui.TableColumn { title: "Band", width: :fixed(4) },
+  ui.TableColumn { title: "Load", align: :right },
+  ui.TableColumn { title: "Capacity", align: :right },
+]
+
+const short_columns = [
+  ui.TableColumn { title: "Town" },
+  ui.TableColumn { title: "Mbps", width: :fit, align: :right },
+  ui.TableColumn { title: "Why", width: :fixed(10) },
+]
+
+pub fn summary(plan: Plan) {
+  served = plan.service.served.sum()
+  demand = served + plan.service.unserved.sum()
+
+  // This rounds down, so it says 100% only when nobody is short.
+  percent = if demand == 0 { 100 } else { served * 100 / demand }
+  ui.row(gap: 2, padding: (1, 0), () => {
+    ui.label(
+      "Served {served.with_commas()} of {demand.with_commas()} Mbps ({percent}%)",
+      style: Style { bold: true },
+    )
+    ui.progress_bar(percent, 100, style: Style { color: :green })
+    ui.row(() => {
+      ui.label("Bands ")
+      for band in 0..plan.layout.band_count { ui.label(band_name(band), style: band_badge(band)) }
+    })
+
+    ui.label("Separation {plan.layout.separation} km")
+  })
+}
+
+pub fn beam_table(plan: Plan, selected: Size) {
+  beams = plan.layout.beams
+  left_out = beams.count(beam => beam.band is none)
+  title = if left_out == 0 { "Beams" } else { "Beams: {left_out} without a band" }
+  ui.panel(title, height: :fill, () => {
+    _ = ui.table_list(
+      "beams",
+      beam_columns,
+      beams.size,
+      selected,
+      takes_focus: false,
+      (row, column) => {
+        beam = beams[row]
+        match column {
+          0 => ui.label("{beam.number}", align: :right)
+          1 => if beam.band is some(band) {
+            ui.label(" {band_name(band)} ", style: band_badge(band))
+          } else {
+            ui.label("none", style: alarm)
+          }
+          2 => ui.label(plan.service.loads[row].with_commas(), align: :right)
+          else => ui.label(beam.capacity.with_commas(), align: :right)
+        }
+      },
+    )
+  })
+}
+
+pub fn short_table(plan: Plan) {
+  count = plan.short_towns.size
+  ui.panel("Left short: {count.with_noun("town", "towns")}", height: :fill, () => {
+    if count == 0 {
+      return ui.text("Every town is fully served.", style: Style { color: :green })
+    }
+
+    _ = ui.table_list("short", short_columns, count, 0, takes_focus: false, (row, column) => {
+      town = plan.short_towns[row]
+      match column {
+        0 => ui.label(plan.towns.value[town].name)
+        1 => ui.label(plan.service.unserved[town].with_commas(), align: :right)
+        else => ui.label(plan.cause_of_shortfall(town)?.text else "", style: muted)
+      }
+    })
+  })
+}
+
+pub fn beam_details(plan: Plan, selected: Size) {
+  beam = plan.layout.beams.get(selected) else return ui.label("There are no beams yet.")
+  center = beam.spot.center
+  place = "Beam {beam.number} at ({center.x}, {center.y}), radius {beam.spot.radius} km"
+  band = beam.band
+    else return ui.label("{place}: no band, too close to {blockers(plan, selected)}", style: alarm)
+  load = plan.service.loads[selected].with_commas()
+  town_count = plan.service.shares.count(share => share.beam == selected)
+  ui.label(
+    "{place}: band {band_name(band)}, {load} Mbps to {town_count.with_noun("town", "towns")}"
+  )
+}
+
+// The neighbors that hold the bands that this beam could otherwise use.
+fn blockers(plan: Plan, blocked: Size) -> Text {
+  var tags = List<Text>()
+  for at, beam in plan.layout.beams {
+    if beam.band is not none and plan.layout.are_neighbors(blocked, at) { tags.push(beam.tag()) }
+  }
+
+  tags.join(" ")
+}
