@@ -2,7 +2,9 @@
 import extra/term_ui as ui
 import extra/tui { Event }
 import ./app { App }
+import ./map { draw_map }
 import ./panels
+import ./viewport { Viewport }
 
 const sidebar_width = 32
 
@@ -12,6 +14,7 @@ pub fn show(edit app: App) {
 
   panels.summary(app.plan.value)
   ui.row(height: :fill, () => {
+    map_panel(app)
     ui.column(width: :fixed(sidebar_width), () => {
       panels.beam_table(app.plan.value, app.selected)
       panels.short_table(app.plan.value)
@@ -21,12 +24,27 @@ pub fn show(edit app: App) {
   ui.column(padding: (1, 0), () => { panels.beam_details(app.plan.value, app.selected) })
 }
 
+fn map_panel(app: App) {
+  ui.panel(
+    "Map ×{1 << app.zoom}, step {app.step()} km",
+    width: :fill,
+    () => ui.canvas((edit frame) => {
+      if frame.columns == 0 or frame.rows == 0 { return }
+      focus = app.selected_beam()?.spot.center
+      viewport = Viewport(app.region, app.zoom, focus, frame.columns, frame.rows)
+      draw_map(edit frame, app.plan.value, app.selected, viewport)
+    }),
+  )
+}
+
 // Returns whether the key meant something.
 fn handle_key(edit app: App, event: Event) -> Bool {
   :key(key, mods) = event else return false
   if mods is not :plain | :shift { return false }
   match key {
     :tab => app.select_next(if mods.has_shift { -1 } else { 1 })
+    :char('z') => app.zoom_in()
+    :char('Z') => app.zoom_out()
     :char('q') => ui.quit()
     else => return false
   }

@@ -59,3 +59,9 @@ test "a screen of any size can be drawn" (columns: u8, rows: u8) {
   var app = sample_app()
   _ = press(edit app, "", (Int(columns), Int(rows)))
 }
+
+test "zooming shortens the step, down to a kilometer" {
+  expect screen_after(each("", "Z", "zZ")).contains("Map ×1, step 10 km")
+  expect screen_after("z").contains("Map ×2, step 5 km")
+  expect screen_after("z".repeat(80)).contains("Map ×8, step 1 km")
+}

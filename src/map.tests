@@ -1,0 +1,42 @@
+import ./geometry { Point }
+import ./samples { beam, layout_of, town }
+import ./towns { Town }
+import ./viewport { Region }
+
+fn drawn(towns: [Town], beams: [Beam], zoom: Size = 0) -> Text {
+  plan = Plan(Frozen.of(copy towns), layout_of(beams, 1))
+  var frame = Frame.new((40, 9))
+  draw_map(
+    edit frame,
+    plan,
+    0,
+    Viewport(Region.around(towns), zoom, beams.first()?.spot.center, 40, 9),
+  )
+  frame.text()
+}
+
+test "a town's mark says how much of its demand is met" {
+  towns = [town(0, 0, 100, "Ash"), town(50, 30, 101, "Birch"), town(100, 60, 1, "Cedar")]
+  map = drawn(towns, [beam(0, 0, 1), beam(50, 30, 1)])
+  expect map.contains(each("●Ash", "◐Birch", "○Cedar", "[1A]", "2A"))
+}
+
+test "north is up and east is right" {
+  viewport = Viewport(Region.around([town(-50, -50, 1), town(50, 50, 1)]), 0, none, 40, 20)
+  expect viewport.cell_at(Point { x: 50, y: 50 }) == (36, 1)
+  expect viewport.cell_at(Point { x: -50, y: -50 }) == (3, 18)
+}
+
+test "a served town doesn't hide a short one in the same cell" {
+  map = drawn([town(2, 0, 5), town(0, 0, 5), town(9000, 0, 0)], [beam(0, 0, 1)])
+  expect map.count("◐") == 1 and map.count("●") == 1
+}
+
+test "the selected beam is in sight wherever it is" (far: Point, zoom: u8) {
+  expect drawn([town(0, 0, 5)], [beam(far.x, far.y, 20)], Size(zoom % 8)).contains("[1A]")
+}
+
+test "the selected beam is labeled even where the towns leave no room" {
+  crowd = List.filled_by(2500, at => town(at % 50, at / 50, 1))
+  expect drawn(crowd, [beam(25, 25, 10)]).contains("[1A]")
+}
