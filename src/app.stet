@@ -1,14 +1,25 @@
 // The state of the interface, and what the planner can do to it. It knows nothing of the terminal
 // or of files.
 import ./band_search { improve_bands }
+import ./bands { is_free }
 import ./beam_list { format_beam_list, parse_beam_list }
-import ./layout { Beam }
+import ./geometry { Spot }
+import ./layout { Beam, Layout }
 import ./plan { Plan }
 import ./towns { Town }
 import ./viewport { Region }
 
 // It takes at least this many steps to cross the map, unless they're down to a kilometer.
 const steps_across_map = 50
+
+// Later beams start with the capacity of the one that's selected.
+const first_capacity = 1000
+
+// A new beam is sized in steps, so that it suits the map at any zoom.
+pub table Width | radius_in_steps: Int {
+  narrow        | 3
+  wide          | 8
+}
 
 // The whole App is copied for each key, so its large parts are Frozen.
 pub type App {
@@ -17,6 +28,8 @@ pub type App {
   pub readonly selected: Size = 0,
   pub readonly region: Region,
   pub readonly zoom: Size = 0,
+  // Why the last key didn't work.
+  pub warning: Text? = none,
 }
 
 // A list that's just as it was saved keeps its bands. If it was edited by hand, or the towns now
@@ -56,3 +69,61 @@ pub fn App.zoom_in(edit self) {
 pub fn App.zoom_out(edit self) {
   if @zoom > 0 { @zoom -= 1 }
 }
+
+// Every edit goes through here.
+fn App.replan(edit self, take layout: Layout) {
+  if layout == @plan.layout { return }
+  improve_bands(@plan.towns.value, edit layout)
+  @adopt(layout)
+}
+
+fn App.adopt(edit self, layout: Layout) {
+  @plan = Frozen.of(Plan(@plan.towns, layout))
+  @selected = min(@selected, max(layout.beams.size - 1, 0))
+}
+
+// The town that's furthest short, or the first one if all are served.
+pub fn App.neediest_town(self) -> Size { @plan.short_towns.first() else 0 }
+
+pub fn App.add_beam(edit self, width: Width, town: Size) {
+  spot = Spot { center: @plan.towns.value[town].place, radius: width.radius_in_steps * @step() }
+  var layout = @plan.layout
+  layout.add_beam(spot, @selected_beam()?.capacity else first_capacity)
+  @selected = layout.beams.size - 1
+  @replan(layout)
+}
+
+pub fn App.remove_beam(edit self) {
+  if @selected_beam() is none { return }
+  var layout = @plan.layout
+  _ = layout.beams.remove(@selected)
+  @replan(layout)
+}
+
+pub fn App.move_beam(edit self, steps_east: Int, steps_north: Int) {
+  beam = @selected_beam() else return
+  spot = beam.spot.moved(steps_east * @step(), steps_north * @step())
+    else return @warn("That's the end of the map.")
+  @reshape(spot)
+}
+
+pub fn App.resize_beam(edit self, steps: Int) {
+  beam = @selected_beam() else return
+  spot = beam.spot.widened(steps * @step()) else return @warn(
+    "A radius is 1 to {geometry.max_km.with_commas()} km, and a step is now {@step()} km."
+  )
+  @reshape(spot)
+}
+
+// A beam that comes too close to another on its band is the one that has to find a new band.
+fn App.reshape(edit self, spot: Spot) {
+  var layout = @plan.layout
+  layout.beams[@selected].spot = spot
+  if layout.beams[@selected].band is some(band) and not is_free(layout, @selected, band) {
+    layout.beams[@selected].band = none
+  }
+
+  @replan(layout)
+}
+
+fn App.warn(edit self, warning: Str) { @warning = warning }

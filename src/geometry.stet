@@ -22,6 +22,16 @@ pub fn Spot.covers(self, place: Point) -> Bool {
   distance_squared(@center, place) <= @radius * @radius
 }
 
+// Returns none if the center would leave the map.
+pub fn Spot.moved(self, east: Int, north: Int) -> Spot? {
+  x = try Coordinate.of(@center.x + east)
+  y = try Coordinate.of(@center.y + north)
+  Spot { ..self, center: Point { x, y } }
+}
+
+// Returns none if the radius would be out of range.
+pub fn Spot.widened(self, km: Int) -> Spot? { Spot { ..self, radius: try Radius.of(@radius + km) } }
+
 // Whether two spots touch, or their edges are closer than the separation.
 pub fn are_too_close(a: Spot, b: Spot, separation: Separation) -> Bool {
   // The rule also holds for someone who measures the separation between centers.

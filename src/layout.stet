@@ -32,3 +32,10 @@ pub fn parse_band(name: Str) -> Band? {
 pub fn Beam.tag(self) -> Text {
   if @band is some(band) { "{@number}{band_name(band)}" } else { "{@number}!" }
 }
+
+// The new beam goes last, and gets the lowest number that's free.
+pub fn Layout.add_beam(edit self, spot: Spot, capacity: Mbps) {
+  var number = 1
+  while @beams.any(beam => beam.number == number) { number += 1 }
+  @beams.push(Beam { number, spot, capacity })
+}

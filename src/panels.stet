@@ -89,7 +89,8 @@ pub fn short_table(plan: Plan) {
 }
 
 pub fn beam_details(plan: Plan, selected: Size) {
-  beam = plan.layout.beams.get(selected) else return ui.label("There are no beams yet.")
+  beam = plan.layout.beams.get(selected)
+    else return ui.label("There are no beams yet. Press n for a narrow one, or w for a wide one.")
   center = beam.spot.center
   place = "Beam {beam.number} at ({center.x}, {center.y}), radius {beam.spot.radius} km"
   band = beam.band

@@ -1,12 +1,13 @@
-// How the screen is laid out, and what each key does.
+// How the screen is laid out.
 import extra/term_ui as ui
-import extra/tui { Event }
 import ./app { App }
+import ./keys { handle_key }
 import ./map { draw_map }
 import ./panels
 import ./viewport { Viewport }
 
 const sidebar_width = 32
+const key_hints = "n/w add  arrows move  +/- size  Tab next  q quit"
 
 // This runs again after every key, so change the state only inside a handler.
 pub fn show(edit app: App) {
@@ -21,7 +22,14 @@ pub fn show(edit app: App) {
     })
   })
 
-  ui.column(padding: (1, 0), () => { panels.beam_details(app.plan.value, app.selected) })
+  ui.column(padding: (1, 0), () => {
+    panels.beam_details(app.plan.value, app.selected)
+    if app.warning is some(warning) {
+      ui.text(warning, style: panels.alarm)
+    } else {
+      ui.label(key_hints, style: panels.muted)
+    }
+  })
 }
 
 fn map_panel(app: App) {
@@ -35,19 +43,4 @@ fn map_panel(app: App) {
       draw_map(edit frame, app.plan.value, app.selected, viewport)
     }),
   )
-}
-
-// Returns whether the key meant something.
-fn handle_key(edit app: App, event: Event) -> Bool {
-  :key(key, mods) = event else return false
-  if mods is not :plain | :shift { return false }
-  match key {
-    :tab => app.select_next(if mods.has_shift { -1 } else { 1 })
-    :char('z') => app.zoom_in()
-    :char('Z') => app.zoom_out()
-    :char('q') => ui.quit()
-    else => return false
-  }
-
-  true
 }

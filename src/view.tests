@@ -65,3 +65,29 @@ test "zooming shortens the step, down to a kilometer" {
   expect screen_after("z").contains("Map ×2, step 5 km")
   expect screen_after("z".repeat(80)).contains("Map ×8, step 1 km")
 }
+
+test "a new beam goes over the town that's furthest short" {
+  expect screen_after("n").contains("Beam 4 at (0, 0), radius 30 km")
+  expect screen_after("xxxw").contains("Beam 1 at (0, 0), radius 80 km: band A, 1,000 Mbps")
+}
+
+test "arrows and letters move the beam, and Shift moves it farther" {
+  expect screen_after(each("\x1b[D\x1b[A", "hk", "hhkklj")).contains("Beam 1 at (-10, 10)")
+  expect screen_after(each("\x1b[1;2C\x1b[1;2B", "LJ")).contains("Beam 1 at (50, -50)")
+}
+
+test "a beam gets a band once it's moved or shrunk clear of its neighbor" {
+  expect screen_after(each("\tll", "\t--")).contains("band A, 40 Mbps to 1 town")
+  expect screen_after(each("\tl", "\t-", "\tllh", "\t--+")).contains("no band, too close to 1A")
+}
+
+test "removing a beam frees its band, and the others keep their numbers" {
+  expect screen_after("x").contains("Beam 2 at (70, 0), radius 30 km: band A")
+  expect screen_after("\t\tx").contains("Beam 2 at")
+  expect screen_after("xxxx+h\t").contains("no beams yet")
+}
+
+test "a beam can't vanish or leave the map" {
+  expect screen_after("----").contains(each("radius 10 km", "A radius is 1 to 20,000 km"))
+  expect screen_after("L".repeat(401)).contains(each("(20000, 0)", "the end of the map"))
+}
