@@ -30,7 +30,11 @@ pub type App {
   pub readonly zoom: Size = 0,
   // Why the last key didn't work.
   pub warning: Text? = none,
+  past: List<Frozen<Snapshot>> = [],
+  undone: List<Frozen<Snapshot>> = [],
 }
+
+data Snapshot { layout: Layout, selected: Size }
 
 // A list that's just as it was saved keeps its bands. If it was edited by hand, or the towns now
 // put other loads on it, better bands are looked for.
@@ -73,6 +77,8 @@ pub fn App.zoom_out(edit self) {
 // Every edit goes through here.
 fn App.replan(edit self, take layout: Layout) {
   if layout == @plan.layout { return }
+  @past.push(@snapshot())
+  @undone.clear()
   improve_bands(@plan.towns.value, edit layout)
   @adopt(layout)
 }
@@ -89,8 +95,8 @@ pub fn App.add_beam(edit self, width: Width, town: Size) {
   spot = Spot { center: @plan.towns.value[town].place, radius: width.radius_in_steps * @step() }
   var layout = @plan.layout
   layout.add_beam(spot, @selected_beam()?.capacity else first_capacity)
-  @selected = layout.beams.size - 1
   @replan(layout)
+  @selected = @plan.layout.beams.size - 1
 }
 
 pub fn App.remove_beam(edit self) {
@@ -127,3 +133,25 @@ fn App.reshape(edit self, spot: Spot) {
 }
 
 fn App.warn(edit self, warning: Str) { @warning = warning }
+
+pub fn App.undo(edit self) {
+  earlier = @past.pop() else return @warn("There's nothing to undo.")
+  @undone.push(@snapshot())
+  @restore(earlier.value)
+}
+
+pub fn App.redo(edit self) {
+  later = @undone.pop() else return @warn("There's nothing to redo.")
+  @past.push(@snapshot())
+  @restore(later.value)
+}
+
+fn App.snapshot(self) -> Frozen<Snapshot> {
+  Frozen.of(Snapshot { layout: @plan.layout, selected: @selected })
+}
+
+// There's no search here, so the bands come back just as they were.
+fn App.restore(edit self, snapshot: Snapshot) {
+  @selected = snapshot.selected
+  @adopt(snapshot.layout)
+}

@@ -36,6 +36,8 @@ pub fn handle_key(edit app: App, event: Event) -> Bool {
     :char('+' | '=') => app.resize_beam(1)
     :char('-') => app.resize_beam(-1)
     :char('x') | :delete => app.remove_beam()
+    :char('u') => app.undo()
+    :char('r') => app.redo()
     :char('z') => app.zoom_in()
     :char('Z') => app.zoom_out()
     :char('q') => ui.quit()

@@ -91,3 +91,24 @@ test "a beam can't vanish or leave the map" {
   expect screen_after("----").contains(each("radius 10 km", "A radius is 1 to 20,000 km"))
   expect screen_after("L".repeat(401)).contains(each("(20000, 0)", "the end of the map"))
 }
+
+test "undo brings back a beam that was removed, and selects it" {
+  expect screen_after("\t\txu") == screen_after("\t\t")
+}
+
+test "there's nothing to undo at the start, or to redo after an edit" {
+  expect screen_after("u").contains("nothing to undo")
+  expect screen_after("hukr").contains("nothing to redo")
+}
+
+test "any edits can be undone and redone, with the same bands and loads" (choices: List<u8>) {
+  edits = "nwhjklHJKL+-x\tzZ".char_list()
+  typed = choices.first_items(12).map(choice => "{edits[choice % edits.size]}")
+  var app = sample_app()
+  _ = press(edit app, typed.join(""))
+  edited = app.plan
+  _ = press(edit app, "u".repeat(typed.size))
+  expect app.plan == sample_app().plan
+  _ = press(edit app, "r".repeat(typed.size))
+  expect app.plan == edited
+}
