@@ -6,6 +6,7 @@ import ./beam_list { format_beam_list, parse_beam_list }
 import ./geometry { Spot }
 import ./layout { Beam, Layout }
 import ./plan { Plan }
+import ./setting { Setting }
 import ./towns { Town }
 import ./viewport { Region }
 
@@ -21,6 +22,8 @@ pub table Width | radius_in_steps: Int {
   wide          | 8
 }
 
+pub type Dialog = | setting(Setting)
+
 // The whole App is copied for each key, so its large parts are Frozen.
 pub type App {
   pub readonly plan: Frozen<Plan>,
@@ -28,6 +31,9 @@ pub type App {
   pub readonly selected: Size = 0,
   pub readonly region: Region,
   pub readonly zoom: Size = 0,
+  pub readonly dialog: Dialog? = none,
+  // The text in a setting's dialog.
+  pub typed: Text = "",
   // Why the last key didn't work.
   pub warning: Text? = none,
   past: List<Frozen<Snapshot>> = [],
@@ -154,4 +160,23 @@ fn App.snapshot(self) -> Frozen<Snapshot> {
 fn App.restore(edit self, snapshot: Snapshot) {
   @selected = snapshot.selected
   @adopt(snapshot.layout)
+}
+
+pub fn App.open_dialog(edit self, dialog: Dialog) {
+  if dialog == :setting(:capacity) and @selected_beam() is none { return }
+  @typed.clear()
+  @dialog = dialog
+}
+
+pub fn App.close_dialog(edit self) { (@dialog, @warning) = (none, none) }
+
+// Entering nothing keeps the value. A wrong entry leaves the dialog open, to be corrected.
+pub fn App.enter_setting(edit self, setting: Setting) {
+  if @typed.is_blank() { return @close_dialog() }
+  value = setting.parse(@typed)
+    else return @warn("Type a whole number from {setting.low} to {setting.high.with_commas()}.")
+  var layout = @plan.layout
+  setting.set_in(edit layout, @selected, value)
+  @replan(layout)
+  @close_dialog()
 }

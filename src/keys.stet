@@ -36,6 +36,9 @@ pub fn handle_key(edit app: App, event: Event) -> Bool {
     :char('+' | '=') => app.resize_beam(1)
     :char('-') => app.resize_beam(-1)
     :char('x') | :delete => app.remove_beam()
+    :char('c') => app.open_dialog(:setting(:capacity))
+    :char('b') => app.open_dialog(:setting(:band_count))
+    :char('g') => app.open_dialog(:setting(:separation))
     :char('u') => app.undo()
     :char('r') => app.redo()
     :char('z') => app.zoom_in()

@@ -1,6 +1,7 @@
 // How the screen is laid out.
 import extra/term_ui as ui
 import ./app { App }
+import ./dialogs
 import ./keys { handle_key }
 import ./map { draw_map }
 import ./panels
@@ -11,7 +12,7 @@ const key_hints = "n/w add  arrows move  +/- size  Tab next  q quit"
 
 // This runs again after every key, so change the state only inside a handler.
 pub fn show(edit app: App) {
-  ui.intercept_keys(event => handle_key(edit app, event))
+  ui.intercept_keys(event => app.dialog is none and handle_key(edit app, event))
 
   panels.summary(app.plan.value)
   ui.row(height: :fill, () => {
@@ -30,6 +31,11 @@ pub fn show(edit app: App) {
       ui.label(key_hints, style: panels.muted)
     }
   })
+
+  dialog = app.dialog else return
+  match dialog {
+    :setting(setting) => dialogs.setting_dialog(edit app, setting)
+  }
 }
 
 fn map_panel(app: App) {

@@ -112,3 +112,24 @@ test "any edits can be undone and redone, with the same bands and loads" (choice
   _ = press(edit app, "r".repeat(typed.size))
   expect app.plan == edited
 }
+
+test "the capacity, the bands and the separation can be set" {
+  expect screen_after(each("c1250\r", "c 1,250\r"))
+    .contains(each("1 A 1,250 1,250", "Ash 50 beams full"))
+  expect screen_after("b2\r").contains(each("Bands AB ", "2 B 40 100"))
+  expect screen_after("g500\r").contains(each("Separation 500 km", "2 without a band"))
+}
+
+test "Escape or an empty entry changes nothing" {
+  expect screen_after(each("c5\x1b", "b\r", "gxq\x1b")) == screen_after("")
+}
+
+test "a wrong entry is refused, and can be corrected" {
+  expect screen_after("b{each("0", "27", "two", "1.5", "1,5")}\r")
+    .contains("whole number from 1 to 26")
+  expect screen_after("b30\r\x7f\r").contains("Bands ABC ")
+}
+
+test "there's no capacity to set without a beam" {
+  expect screen_after("xxxc") == screen_after("xxx")
+}
