@@ -22,7 +22,7 @@ pub table Width | radius_in_steps: Int {
   wide          | 8
 }
 
-pub type Dialog = | setting(Setting)
+pub type Dialog = setting(Setting) | quit
 
 // The whole App is copied for each key, so its large parts are Frozen.
 pub type App {
@@ -36,6 +36,8 @@ pub type App {
   pub typed: Text = "",
   // Why the last key didn't work.
   pub warning: Text? = none,
+  // What the file holds. After a failed save, it could be either the old list or the new one.
+  saved_list: Frozen<Text>?,
   past: List<Frozen<Snapshot>> = [],
   undone: List<Frozen<Snapshot>> = [],
 }
@@ -50,7 +52,11 @@ pub fn App.new(take town_list: List<Town>, beam_list: Str) -> App {
   towns = Frozen.of(town_list)
   var layout = parse_beam_list(beam_list)
   if format_beam_list(Plan(towns, layout)) != beam_list { improve_bands(towns.value, edit layout) }
-  App { plan: Frozen.of(Plan(towns, layout)), region: Region.around(towns.value) }
+  App {
+    plan: Frozen.of(Plan(towns, layout)),
+    region: Region.around(towns.value),
+    saved_list: Frozen.of(copy beam_list),
+  }
 }
 
 pub fn App.selected_beam(self) -> Beam? { @plan.layout.beams.get(@selected) }
@@ -179,4 +185,17 @@ pub fn App.enter_setting(edit self, setting: Setting) {
   setting.set_in(edit layout, @selected, value)
   @replan(layout)
   @close_dialog()
+}
+
+pub fn App.has_unsaved_changes(self) -> Bool {
+  saved = @saved_list else return true
+  if saved.value.is_blank() { return not @plan.layout.beams.is_empty() }
+  saved.value != format_beam_list(@plan.value)
+}
+
+pub fn App.note_saved(edit self, take list: Text) { @saved_list = Frozen.of(list) }
+
+pub fn App.note_failed_save(edit self, reason: Str) {
+  @saved_list = none
+  @warn("Not saved: {reason}")
 }

@@ -2,6 +2,7 @@
 import extra/term_ui as ui
 import extra/tui { Event, Key, Mods }
 import ./app { App }
+import ./saving { save }
 
 // Shift moves a beam this many steps at once.
 const stride = 5
@@ -18,7 +19,7 @@ table direction_of(key: Key) -> (Int, Int)? {
 fn is_shifted(key: Key, mods: Mods) -> Bool { mods.has_shift or key is :char('A'..='Z') }
 
 // Returns whether the key meant something.
-pub fn handle_key(edit app: App, event: Event) -> Bool {
+pub fn handle_key(edit app: App, event: Event, path: Path) -> Bool {
   :key(key, mods) = event else return false
   if mods is not :plain | :shift { return false }
   app.warning = none
@@ -43,7 +44,8 @@ pub fn handle_key(edit app: App, event: Event) -> Bool {
     :char('r') => app.redo()
     :char('z') => app.zoom_in()
     :char('Z') => app.zoom_out()
-    :char('q') => ui.quit()
+    :char('s') => _ = save(edit app, path)
+    :char('q') => if app.has_unsaved_changes() { app.open_dialog(:quit) } else { ui.quit() }
     else => return false
   }
 

@@ -7,6 +7,8 @@ import screen_io { ScreenIo }
 import terminal
 import extra/term_ui as ui
 import ./app { App }
+import ./beam_list { format_beam_list }
+import ./saving { read_beam_list }
 import ./towns { parse_towns }
 import ./view
 
@@ -35,17 +37,13 @@ fn load(options: Options) -> App {
   }
 }
 
-fn read_beam_list(path: Path) -> Text {
-  io.read_text(path) catch io.Error { reason: :missing, .. } { "" }
-}
-
 // Takes over the terminal, runs the view until it ends, and then puts the terminal back.
-fn run_on_screen(edit app: App) -> ui.Ending {
+fn run_on_screen(edit app: App, path: Path) -> ui.Ending {
   (ending, received) = terminal.full_screen(time_to_stop, screen => with ScreenIo = screen.io() {
     ui.run(
       edit app,
       ui.Options { uses_mouse: false, uses_alt: false },
-      (edit draft, edit provider) => with ui.View = edit provider { view.show(edit draft) },
+      (edit draft, edit provider) => with ui.View = edit provider { view.show(edit draft, path) },
     )
   }) catch e {
     fail Failure { message: "can't use the terminal: {e}" }
@@ -58,7 +56,14 @@ fn run_on_screen(edit app: App) -> ui.Ending {
 
 fn run(options: Options) -> u8 {
   var app = load(options)
-  if run_on_screen(edit app) is :quit { return 0 }
+  if run_on_screen(edit app, options.beams.path()) is :quit { return 0 }
+
+  // Nobody was asked whether to save, so this neither overwrites the file nor drops the work.
+  if app.has_unsaved_changes() {
+    Log.line("patchwork: interrupted, so the unsaved beam list is printed instead")
+    Console.print(format_beam_list(app.plan.value).trim_end())
+  }
+
   130  // as a shell reports Ctrl-C
 }
 

@@ -57,3 +57,42 @@ test "a file that can't be used is reported and left alone" {
   Fs.files[name] = copy contents.bytes
   expect main() == 1 and was_logged(message) and Fs.files[name] == contents
 }
+
+const list_header =
+  "beam,x_km,y_km,radius_km,capacity_mbps,band,load_mbps,band_count,separation_km\n"
+
+const one_beam = "1,0,0,30,1000,A,700,4,50\n"
+
+fn run_with_keys(keys: Str) -> u8 {
+  run_as_written()
+  Stdin.after(1s, keys)
+  main()
+}
+
+test "a saved plan can be opened and carried on" {
+  expect run_with_keys(each("nsq", "nqs", "nshqd")) == 0
+  expect Fs.files["beams.csv"] == "{list_header}{one_beam}"
+  expect run_with_keys("wg400\rsq") == 0
+  expect Fs.files["beams.csv"]
+    == "{list_header}1,0,0,30,1000,A,700,4,400\n2,500,0,80,1000,B,40,4,400\n"
+}
+
+test "a list that was edited to break the rules is put right" {
+  Fs.files["beams.csv"] =
+    "{list_header}1,500,0,300,90,A,999,1,0\n2,0,0,300,90,A,999,1,0\n".into_bytes()
+  expect run_with_keys("qs") == 0
+  expect Fs.files["beams.csv"] == "{list_header}1,500,0,300,90,none,0,1,0\n2,0,0,300,90,A,90,1,0\n"
+}
+
+test "an interruption prints unsaved work, and leaves the file alone" {
+  expect run_with_keys("n\x03") == 130
+  expect Stdout.out.contains(one_beam) and not Fs.files.has("beams.csv")
+}
+
+test "a failed save is reported, keeps the old list and doesn't quit" {
+  Fs.files["beams.csv"] = "{list_header}{one_beam}".into_bytes()
+  Fs.free_bytes = 0
+  Stdin.after(2s, "\x03")
+  expect run_with_keys("wqs") == 130
+  expect Stdout.out.contains("Not saved") and Fs.files["beams.csv"] == "{list_header}{one_beam}"
+}

@@ -8,11 +8,12 @@ import ./panels
 import ./viewport { Viewport }
 
 const sidebar_width = 32
-const key_hints = "n/w add  arrows move  +/- size  Tab next  q quit"
+const key_hints = "n/w add  arrows move  +/- size  Tab next  s save  q quit"
 
-// This runs again after every key, so change the state only inside a handler.
-pub fn show(edit app: App) {
-  ui.intercept_keys(event => app.dialog is none and handle_key(edit app, event))
+// This runs again after every key, so change the state only inside a handler. `path` is where the
+// beam list is saved.
+pub fn show(edit app: App, path: Path) {
+  ui.intercept_keys(event => app.dialog is none and handle_key(edit app, event, path))
 
   panels.summary(app.plan.value)
   ui.row(height: :fill, () => {
@@ -35,12 +36,14 @@ pub fn show(edit app: App) {
   dialog = app.dialog else return
   match dialog {
     :setting(setting) => dialogs.setting_dialog(edit app, setting)
+    :quit => dialogs.quit_dialog(edit app, path)
   }
 }
 
 fn map_panel(app: App) {
+  unsaved = if app.has_unsaved_changes() { " (unsaved)" } else { "" }
   ui.panel(
-    "Map ×{1 << app.zoom}, step {app.step()} km",
+    "Map ×{1 << app.zoom}, step {app.step()} km{unsaved}",
     width: :fill,
     () => ui.canvas((edit frame) => {
       if frame.columns == 0 or frame.rows == 0 { return }

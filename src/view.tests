@@ -1,8 +1,11 @@
 // A Session runs the view with no terminal.
+import system { FakeDisk }
 import ./beam_list { format_beam_list }
 import ./plan { Plan }
 import ./samples { beam, layout_of, town }
 import ./towns { Town }
+
+with Fs, Disk = FakeDisk.new()
 
 const shift_tab = "\x1b[Z"
 
@@ -23,7 +26,9 @@ fn sample_app() -> App {
 fn press(edit app: App, keys: Str, size: (Int, Int) = (80, 24)) -> Text {
   var session = ui.Session.new(size)
   session.send_keys(keys, uses_alt: false)
-  session.render((edit provider) => with ui.View = edit provider { show(edit app) }).text()
+  session
+    .render((edit provider) => with ui.View = edit provider { show(edit app, "beams.csv") })
+    .text()
 }
 
 // The screen after these keys, with single spaces between its words.
@@ -132,4 +137,10 @@ test "a wrong entry is refused, and can be corrected" {
 
 test "there's no capacity to set without a beam" {
   expect screen_after("xxxc") == screen_after("xxx")
+}
+
+test "the screen says when there are unsaved changes" {
+  run_as_written()
+  expect screen_after(each("h", "hsu", "xxx")).contains("(unsaved)")
+  expect not screen_after(each("", "\tz", "hs", "hu", "xxxs")).contains("(unsaved)")
 }

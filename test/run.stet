@@ -32,9 +32,14 @@ fn main() {
   terminal = Exec.stream(child, :input) else panic("it has no terminal")
   var screen = tui.Pane.new(80, 24, 0)
   wait_for(terminal, edit screen, "Served 0 of 740")
-  terminal.add("q".bytes)
+  terminal.add("n".bytes)
+  wait_for(terminal, edit screen, "Served 700 of 740")
+  terminal.add("sq".bytes)
 
   // Read to the end, since it can't end while the terminal's buffer is full.
   while tasks.limit_waits(10s, () => terminal.next()) is not none {}
   if not exec.wait_for_end(child) is :exited(0) { panic("it didn't end cleanly") }
+
+  saved = io.read_text("beams.csv")
+  if not saved.ends_with("\n1,0,0,30,1000,A,700,4,50\n") { panic("it saved {saved}") }
 }
