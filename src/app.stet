@@ -22,7 +22,7 @@ pub table Width | radius_in_steps: Int {
   wide          | 8
 }
 
-pub type Dialog = setting(Setting) | quit
+pub type Dialog = setting(Setting) | towns | quit
 
 // The whole App is copied for each key, so its large parts are Frozen.
 pub type App {
@@ -34,6 +34,8 @@ pub type App {
   pub readonly dialog: Dialog? = none,
   // The text in a setting's dialog.
   pub typed: Text = "",
+  // The row that's chosen in the list of towns.
+  pub report_row: Size = 0,
   // Why the last key didn't work.
   pub warning: Text? = none,
   // What the file holds. After a failed save, it could be either the old list or the new one.
@@ -171,6 +173,7 @@ fn App.restore(edit self, snapshot: Snapshot) {
 pub fn App.open_dialog(edit self, dialog: Dialog) {
   if dialog == :setting(:capacity) and @selected_beam() is none { return }
   @typed.clear()
+  @report_row = 0
   @dialog = dialog
 }
 

@@ -40,6 +40,7 @@ pub fn handle_key(edit app: App, event: Event, path: Path) -> Bool {
     :char('c') => app.open_dialog(:setting(:capacity))
     :char('b') => app.open_dialog(:setting(:band_count))
     :char('g') => app.open_dialog(:setting(:separation))
+    :char('t') => app.open_dialog(:towns)
     :char('u') => app.undo()
     :char('r') => app.redo()
     :char('z') => app.zoom_in()

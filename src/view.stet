@@ -5,10 +5,11 @@ import ./dialogs
 import ./keys { handle_key }
 import ./map { draw_map }
 import ./panels
+import ./town_report { town_report }
 import ./viewport { Viewport }
 
 const sidebar_width = 32
-const key_hints = "n/w add  arrows move  +/- size  Tab next  s save  q quit"
+const key_hints = "n/w add  arrows move  +/- size  Tab next  t towns  s save  q quit"
 
 // This runs again after every key, so change the state only inside a handler. `path` is where the
 // beam list is saved.
@@ -36,6 +37,7 @@ pub fn show(edit app: App, path: Path) {
   dialog = app.dialog else return
   match dialog {
     :setting(setting) => dialogs.setting_dialog(edit app, setting)
+    :towns => town_report(edit app)
     :quit => dialogs.quit_dialog(edit app, path)
   }
 }

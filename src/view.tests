@@ -144,3 +144,19 @@ test "the screen says when there are unsaved changes" {
   expect screen_after(each("h", "hsu", "xxx")).contains("(unsaved)")
   expect not screen_after(each("", "\tz", "hs", "hu", "xxxs")).contains("(unsaved)")
 }
+
+test "the list of towns shows how each is divided" {
+  expect screen_after("b3\rnc200\rt").contains(
+    each(
+      "Ash 1,300 1,200 100 beams full 1A:1,000 4C:200",
+      "Cedar 25 0 25 no beam",
+      "Birch 40 40 0 2B:40",
+    )
+  )
+  expect screen_after(each("tt", "tx\x1b[B\x1b")) == screen_after("")
+}
+
+test "a beam can be put on any town from the list" {
+  expect screen_after("t\x1b[B\x1b[Bw")
+    .contains("Beam 4 at (500, 200), radius 80 km: band A, 25 Mbps")
+}

@@ -1,0 +1,72 @@
+// A list of every town, with how its demand is divided.
+import extra/term_ui as ui
+import extra/tui { Style }
+import ./app { App, Width }
+import ./panels
+import ./plan { Plan }
+
+const columns = [
+  ui.TableColumn { title: "Town" },
+  ui.TableColumn { title: "Demand", width: :fit, align: :right },
+  ui.TableColumn { title: "Served", width: :fit, align: :right },
+  ui.TableColumn { title: "Short", width: :fit, align: :right },
+  ui.TableColumn { title: "Why", width: :fixed(10) },
+  ui.TableColumn { title: "From beams" },
+]
+
+pub fn town_report(edit app: App) {
+  plan = app.plan
+  order = neediest_first(plan.value)
+  ui.dialog("towns", "Towns, in Mbps", width: :percent(96), height: :percent(90), () => {
+    app.report_row = ui.table_list(
+      "rows",
+      columns,
+      order.size,
+      app.report_row,
+      (row, column) => cell(plan.value, order[row], column),
+    )
+    ui.label("arrows choose  n/w add a narrow or wide beam here  Esc close", style: panels.muted)
+
+    for (key, width) in [('n', Width.narrow), ('w', Width.wide)] {
+      if ui.is_pressed(:char(key)) {
+        app.add_beam(width, order[app.report_row])
+        app.close_dialog()
+      }
+    }
+
+    if ui.is_pressed(:escape) or ui.is_pressed(:char('t')) or ui.is_pressed(:char('q')) {
+      app.close_dialog()
+    }
+  })
+}
+
+fn neediest_first(plan: Plan) -> List<Size> {
+  var order = plan.short_towns
+  for town, unserved in plan.service.unserved {
+    if unserved == 0 { order.push(town) }
+  }
+
+  order
+}
+
+fn cell(plan: Plan, at: Size, column: Size) {
+  town = plan.towns.value[at]
+  unserved = plan.service.unserved[at]
+  match column {
+    0 => ui.label(town.name)
+    1 => ui.label(town.demand.with_commas(), align: :right)
+    2 => ui.label(plan.service.served[at].with_commas(), align: :right)
+    3 => ui.label(
+      unserved.with_commas(),
+      style: if unserved > 0 { panels.alarm } else { Style {} },
+      align: :right,
+    )
+    4 => ui.label(plan.cause_of_shortfall(at)?.text else "")
+    else => ui.label(sources(plan, at))
+  }
+}
+
+fn sources(plan: Plan, town: Size) -> Text {
+  shares = plan.service.shares.filter(share => share.town == town)
+  shares.map(share => "{plan.layout.beams[share.beam].tag()}:{share.mbps.with_commas()}").join(" ")
+}
