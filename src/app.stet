@@ -22,7 +22,7 @@ pub table Width | radius_in_steps: Int {
   wide          | 8
 }
 
-pub type Dialog = setting(Setting) | towns | quit
+pub type Dialog = setting(Setting) | towns | help | quit
 
 // The whole App is copied for each key, so its large parts are Frozen.
 pub type App {

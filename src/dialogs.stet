@@ -1,6 +1,8 @@
 // The boxes that open over the map. Each one takes every key while it's open.
 import extra/term_ui as ui
+import extra/tui { Style }
 import ./app { App }
+import ./map { Supply }
 import ./panels
 import ./saving { save }
 import ./setting { Setting }
@@ -20,5 +22,43 @@ pub fn quit_dialog(edit app: App, path: Path) {
     if ui.is_pressed(:char('d')) { ui.quit() }
     if ui.is_pressed(:escape) { app.close_dialog() }
     ui.label("s save  d discard changes  Esc go back")
+  })
+}
+
+const key_guide: List<(Text, Text)> = [
+  ("n w", "add a narrow or wide beam where it's most needed"),
+  ("Tab", "select the next beam (Shift: the one before)"),
+  ("arrows hjkl", "move it a step (Shift: five steps)"),
+  ("+ -", "widen or narrow it"),
+  ("c", "set its capacity"),
+  ("x", "remove it"),
+  ("b", "set the number of bands"),
+  ("g", "set the separation, or gap, needed to share a band"),
+  ("z Z", "zoom in or out, for shorter or longer steps"),
+  ("t", "list the towns"),
+  ("u r", "undo or redo"),
+  ("s", "save the beam list"),
+  ("q", "quit"),
+]
+
+pub fn help_dialog(edit app: App) {
+  ui.dialog("help", "Keys", width: :fixed(68), () => {
+    for (keys, meaning) in key_guide {
+      ui.row(() => {
+        ui.label(keys, style: Style { bold: true }, width: :fixed(13))
+        ui.label(meaning)
+      })
+    }
+
+    ui.separator()
+    ui.row(gap: 3, () => {
+      for supply in Supply.all { ui.label("{supply.mark} {supply.meaning}") }
+    })
+
+    ui.label("3B beam 3, on band B   3! no band   [3B] selected")
+    ui.label("Esc close", style: panels.muted)
+    if ui.is_pressed(:escape) or ui.is_pressed(:char('?')) or ui.is_pressed(:char('q')) {
+      app.close_dialog()
+    }
   })
 }

@@ -41,6 +41,7 @@ pub fn handle_key(edit app: App, event: Event, path: Path) -> Bool {
     :char('b') => app.open_dialog(:setting(:band_count))
     :char('g') => app.open_dialog(:setting(:separation))
     :char('t') => app.open_dialog(:towns)
+    :char('?') => app.open_dialog(:help)
     :char('u') => app.undo()
     :char('r') => app.redo()
     :char('z') => app.zoom_in()

@@ -11,10 +11,10 @@ const blank_braille = 0x2800
 const braille_bits: [[u8; 2]; 4] = [[0x01, 0x08], [0x02, 0x10], [0x04, 0x20], [0x40, 0x80]]
 
 // How much of their demand the towns in a cell get.
-pub table Supply | mark: Str | color: Color {
-  all            | "●"       | :rgb(120, 225, 130)
-  partial        | "◐"       | :rgb(255, 215, 80)
-  nothing        | "○"       | :rgb(255, 110, 110)
+pub table Supply | mark: Str | meaning: Str    | color: Color {
+  full           | "●"       | "fully served"  | :rgb(120, 225, 130)
+  partial        | "◐"       | "partly served" | :rgb(255, 215, 80)
+  nothing        | "○"       | "not served"    | :rgb(255, 110, 110)
 }
 
 data Cell {
@@ -106,7 +106,7 @@ fn Picture.add_towns(edit self, plan: Plan) {
 }
 
 fn supply_of(plan: Plan, town: Size) -> Supply {
-  if plan.service.unserved[town] == 0 { return :all }
+  if plan.service.unserved[town] == 0 { return :full }
   if plan.service.served[town] == 0 { :nothing } else { :partial }
 }
 

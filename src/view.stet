@@ -9,7 +9,7 @@ import ./town_report { town_report }
 import ./viewport { Viewport }
 
 const sidebar_width = 32
-const key_hints = "n/w add  arrows move  +/- size  Tab next  t towns  s save  q quit"
+const key_hints = "n/w add  arrows move  +/- size  Tab next  t towns  s save  q quit  ? more"
 
 // This runs again after every key, so change the state only inside a handler. `path` is where the
 // beam list is saved.
@@ -38,6 +38,7 @@ pub fn show(edit app: App, path: Path) {
   match dialog {
     :setting(setting) => dialogs.setting_dialog(edit app, setting)
     :towns => town_report(edit app)
+    :help => dialogs.help_dialog(edit app)
     :quit => dialogs.quit_dialog(edit app, path)
   }
 }

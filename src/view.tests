@@ -160,3 +160,22 @@ test "a beam can be put on any town from the list" {
   expect screen_after("t\x1b[B\x1b[Bw")
     .contains("Beam 4 at (500, 200), radius 80 km: band A, 25 Mbps")
 }
+
+test "? explains the keys and the marks" {
+  expect screen_after("?").contains(each("set its capacity", "◐ partly served", "Esc close"))
+  expect screen_after("?x\x1b") == screen_after("")
+}
+
+test "no keys break the screen, on any map" (
+  first: Town,
+  others: List<Town>,
+  choices: List<u8>,
+  columns: u8,
+) {
+  every_key = "nwhjklHJKL+-x\tzZcbg0139\r\x1btur?sq".char_list()
+  var app = App([first] + others, "")
+  for choice in choices.first_items(20) {
+    _ = press(edit app, "{every_key[choice % every_key.size]}", (Int(columns) / 3, 12))
+    expect app.selected_beam() is not none or app.plan.layout.beams.is_empty()
+  }
+}
