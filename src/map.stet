@@ -136,7 +136,7 @@ fn Picture.label_beam(edit self, edit frame: Frame, beam: Beam, is_selected: Boo
   style = palette.band_badge(beam.band)
   (center, middle) = @viewport.cell_at(beam.spot.center)
   column = center - label.size / 2
-  for row in [middle, middle - 1, middle + 1] {
+  for row in [middle, middle - 1, middle + 1, middle - 2, middle + 2] {
     if @reserve(column, row, label.size) { return frame.put(column, row, label, style) }
   }
 
@@ -164,7 +164,9 @@ fn Picture.label_town(edit self, edit frame: Frame, plan: Plan, at: Size) -> Siz
   (mark, row) = @viewport.cell_at(town.place)
   index = @index_of(mark, row) else return 0
   width = display_width(town.name)
-  for column in [mark + 1, mark - width] {
+  for (column, beyond) in [(mark + 1, mark + 1 + width), (mark - width, mark - width - 1)] {
+    // A name with a mark at each end could belong to either.
+    if @index_of(beyond, row) is some(next) and @cells[next].supply is not none { continue }
     if not @reserve(column, row, width) { continue }
     background = palette.color_of(@cells[index].background)
     frame.put(column, row, town.name, Style { color: palette.town_name, background })

@@ -40,3 +40,8 @@ test "the selected beam is labeled even where the towns leave no room" {
   crowd = List.filled_by(2500, at => town(at % 50, at / 50, 1))
   expect drawn(crowd, [beam(25, 25, 10)]).contains("[1A]")
 }
+
+test "a name never sits between two marks" {
+  map = drawn([town(0, 0, 9), town(each(1..30), 0, 1, "Elm"), town(100, 0, 1, "Oak")], [])
+  expect not map.contains("○Ash○")
+}

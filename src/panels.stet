@@ -1,12 +1,15 @@
 // The parts of the screen that give the plan in words and numbers.
 import extra/term_ui as ui
 import extra/tui { Style }
-import ./layout { band_name }
+import ./layout { BandCount, band_name }
 import ./palette { band_badge }
 import ./plan { Plan }
 
 pub const muted = Style { dim: true }
 pub const alarm = Style { color: :red, bold: true }
+
+// More than this would push the separation off a narrow screen.
+const max_bands_listed = 8
 
 const beam_columns = [
   ui.TableColumn { title: "#", width: :fit, align: :right },
@@ -33,12 +36,17 @@ pub fn summary(plan: Plan) {
       style: Style { bold: true },
     )
     ui.progress_bar(percent, 100, style: Style { color: :green })
-    ui.row(() => {
-      ui.label("Bands ")
-      for band in 0..plan.layout.band_count { ui.label(band_name(band), style: band_badge(band)) }
-    })
+    band_key(plan.layout.band_count)
 
     ui.label("Separation {plan.layout.separation} km")
+  })
+}
+
+fn band_key(count: BandCount) {
+  if count > max_bands_listed { return ui.label("Bands A-{band_name(count - 1)}") }
+  ui.row(() => {
+    ui.label("Bands ")
+    for band in 0..count { ui.label(band_name(band), style: band_badge(band)) }
   })
 }
 

@@ -122,6 +122,7 @@ test "the capacity, the bands and the separation can be set" {
   expect screen_after(each("c1250\r", "c 1,250\r"))
     .contains(each("1 A 1,250 1,250", "Ash 50 beams full"))
   expect screen_after("b2\r").contains(each("Bands AB ", "2 B 40 100"))
+  expect screen_after("b26\r").contains("Bands A-Z Separation 20 km")
   expect screen_after("g500\r").contains(each("Separation 500 km", "2 without a band"))
 }
 
