@@ -1,4 +1,5 @@
 // Draws the map. Each spot is tinted and outlined in its band's color, and the towns go on top.
+import unicode
 import extra/tui { Color, Frame, Style, display_width }
 import ./layout { Beam }
 import ./palette { Rgb }
@@ -162,18 +163,28 @@ fn Picture.label_towns(edit self, edit frame: Frame, plan: Plan) {
 fn Picture.label_town(edit self, edit frame: Frame, plan: Plan, at: Size) -> Size {
   town = plan.towns.value[at]
   (mark, row) = @viewport.cell_at(town.place)
-  index = @index_of(mark, row) else return 0
+  if @index_of(mark, row) is none { return 0 }
   width = display_width(town.name)
   for (column, beyond) in [(mark + 1, mark + 1 + width), (mark - width, mark - width - 1)] {
     // A name with a mark at each end could belong to either.
     if @index_of(beyond, row) is some(next) and @cells[next].supply is not none { continue }
     if not @reserve(column, row, width) { continue }
-    background = palette.color_of(@cells[index].background)
-    frame.put(column, row, town.name, Style { color: palette.town_name, background })
+    @write_name(edit frame, column, row, town.name)
     return width
   }
 
   0
+}
+
+// Each letter keeps its cell's tint, so that a name doesn't change the shape of a spot.
+fn Picture.write_name(self, edit frame: Frame, start: Int, row: Int, name: Str) {
+  var column = start
+  for letter in unicode.graphemes(name) {
+    index = @index_of(column, row) else return
+    background = palette.color_of(@cells[index].background)
+    frame.put(column, row, letter, Style { color: palette.town_name, background })
+    column += display_width(letter)
+  }
 }
 
 // Takes these cells for a label, unless it would leave the map, hide a town or touch another label.

@@ -45,3 +45,8 @@ test "a name never sits between two marks" {
   map = drawn([town(0, 0, 9), town(each(1..30), 0, 1, "Elm"), town(100, 0, 1, "Oak")], [])
   expect not map.contains("○Ash○")
 }
+
+test "names may have wide letters and accents" {
+  name = each("東京", "Ma\u{301}laga")
+  expect drawn([town(0, 0, 1, name)], []).contains("○{name}")
+}
