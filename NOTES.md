@@ -13,3 +13,16 @@
 5. Served and unserved demand add up exactly to each town's total.
 6. With the bands as they are, no other way to divide the towns meets more demand.
 7. The saved list has the bands and loads that were on the screen, and opens as the same plan.
+
+## Other rules
+- A town on a spot's edge is covered. Edges that are exactly the separation apart may share a band, but spots that touch never do, even with a separation of 0.
+- A new plan has 4 bands and a separation of 50 km. There can be 1 to 26 bands, and their colors repeat after 8.
+- The first beam has 1,000 Mbps, and later ones copy the selected beam's capacity. A narrow beam's radius starts at 3 steps, and a wide one's at 8.
+- A new beam gets the lowest free number, and beams never change their numbers.
+- Beams keep their bands through an edit, unless they clash, or other bands meet more demand, or as much with fewer beams left out. When a beam is moved or resized into a clash, it's the first to give way.
+- The division meets the most demand in total, and doesn't try to spread a shortfall evenly.
+- A beam list may be edited by hand, with bands and loads left blank. Loads are always worked out again, and bands that clash are replaced. The plan shows as unsaved whenever a save would change the file.
+- A beam list with other columns, or a town file with no towns or a bad row, is refused with exit code 1.
+- A list with no beams has no row to keep the settings in, so it opens with a new plan's.
+- Only saving writes the file, and it replaces whatever is there, even if someone else has changed it.
+- `q` asks about unsaved changes. Ctrl-C and signals don't, and print the unsaved list to standard output.
