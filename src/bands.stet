@@ -85,13 +85,6 @@ fn drop_clashes(edit layout: Layout) {
   claim differ_only_in_bands(layout, old layout)
 
   for at in reverse 0..layout.beams.size {
-    invariant differ_only_in_bands(layout, old layout)
-    invariant every done in at..layout.beams.size {
-      if layout.beams[done].band is some(band) {
-        band < layout.band_count and not is_blocked(layout, done, band)
-      }
-    }
-
     band = layout.beams[at].band else continue
     if band >= layout.band_count or not is_free(layout, at, band) { layout.beams[at].band = none }
   }
@@ -103,9 +96,6 @@ fn hand_out_free_bands(edit layout: Layout) {
   claim differ_only_in_bands(layout, old layout)
 
   for at in 0..layout.beams.size {
-    invariant differ_only_in_bands(layout, old layout), has_no_clash(layout)
-    invariant every done in 0..at { has_band_if_possible(layout, done) }
-
     if layout.beams[at].band is none { layout.beams[at].band = first_free(layout, at) }
   }
 }

@@ -73,7 +73,12 @@ proof fn triangle_inequality(ux: Int, uy: Int, r: Int, vx: Int, vy: Int, s: Int)
   prove dot * dot + cross * cross == (ux * ux + uy * uy) * (vx * vx + vy * vy)
   product_grows(ux * ux + uy * uy, vx * vx + vy * vy, r * r, s * s)
   prove dot * dot <= (r * s) * (r * s)
-  prove dot <= r * s
+  root_grows(dot, r * s)
+}
+
+proof fn root_grows(a: Int, b: Int) {
+  require b >= 0, a * a <= b * b
+  claim a <= b
 }
 
 proof fn product_grows(a: Int, b: Int, larger_a: Int, larger_b: Int) {

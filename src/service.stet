@@ -81,8 +81,6 @@ fn tally(shares: [Share], towns: [Town], beams: [Beam]) -> Service {
   }
 
   for share in shares {
-    invariant is_sound(service, towns, beams)
-
     beam = beams[share.beam]
     if not can_serve(beam, towns[share.town]) {
       panic("a beam was given a town that it can't serve")

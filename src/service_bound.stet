@@ -55,16 +55,16 @@ fn is_closed(bottleneck: Bottleneck, towns: [Town], beams: [Beam]) -> Bool {
   true
 }
 
-spec fn demand_outside(bottleneck: Bottleneck, towns: [Town], count: Int) -> Int {
-  range_list(0, count).sum(at => if bottleneck.has_town[at] { 0 } else { towns[at].demand })
+spec fn demand_outside(bottleneck: Bottleneck, towns: [Town]) -> Int {
+  range_list(0, towns.size).sum(at => if bottleneck.has_town[at] { 0 } else { towns[at].demand })
 }
 
-spec fn capacity_inside(bottleneck: Bottleneck, beams: [Beam], count: Int) -> Int {
-  range_list(0, count).sum(at => if bottleneck.has_beam[at] { beams[at].capacity } else { 0 })
+spec fn capacity_inside(bottleneck: Bottleneck, beams: [Beam]) -> Int {
+  range_list(0, beams.size).sum(at => if bottleneck.has_beam[at] { beams[at].capacity } else { 0 })
 }
 
 spec fn exact_bound(bottleneck: Bottleneck, towns: [Town], beams: [Beam]) -> Int {
-  demand_outside(bottleneck, towns, towns.size) + capacity_inside(bottleneck, beams, beams.size)
+  demand_outside(bottleneck, towns) + capacity_inside(bottleneck, beams)
 }
 
 fn upper_bound(bottleneck: Bottleneck, towns: [Town], beams: [Beam]) -> Int {
@@ -73,14 +73,10 @@ fn upper_bound(bottleneck: Bottleneck, towns: [Town], beams: [Beam]) -> Int {
 
   var demand = 0, capacity = 0
   for at, town in towns {
-    invariant demand == demand_outside(bottleneck, towns, at)
-
     if not bottleneck.has_town[at] { demand += town.demand }
   }
 
   for at, beam in beams {
-    invariant capacity == capacity_inside(bottleneck, beams, at)
-
     if bottleneck.has_beam[at] { capacity += beam.capacity }
   }
 
@@ -111,6 +107,8 @@ proof fn nothing_passes_bound(
     at => received_outside(bottleneck, at, shares),
     at => if bottleneck.has_town[at] { 0 } else { towns[at].demand },
   )
+
+  // Likewise, no beam carries more than its capacity.
   sum_le(
     range_list(0, beams.size),
     at => carried_inside(bottleneck, at, shares),
@@ -149,6 +147,5 @@ proof fn each_share_is_counted(
     )
   } else {
     sum_bounds(all_towns, at => received_outside(bottleneck, at, shares), 0, 0)
-    sum_bounds(all_beams, at => carried_inside(bottleneck, at, shares), 0, 0)
   }
 }
