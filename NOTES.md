@@ -25,4 +25,4 @@
 - A beam list with other columns, or a town file with no towns or a bad row, is refused with exit code 1.
 - A list with no beams has no row to keep the settings in, so it opens with a new plan's.
 - Only saving writes the file, and it replaces whatever is there, even if someone else has changed it.
-- `q` asks about unsaved changes. Ctrl-C and signals don't, and print the unsaved list to standard output.
+- `q` asks about unsaved changes. Ctrl-C and signals don't, and print the unsaved list to standard output. A signal drops any edit that's still being worked out, and the keys behind it.

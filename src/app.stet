@@ -1,5 +1,6 @@
 // The state of the interface, and what the planner can do to it. It knows nothing of the terminal
 // or of files.
+import cores
 import ./band_search { improve_bands }
 import ./bands { is_free }
 import ./beam_list { format_beam_list, parse_beam_list }
@@ -88,18 +89,21 @@ pub fn App.zoom_out(edit self) {
   if @zoom > 0 { @zoom -= 1 }
 }
 
-// Every edit goes through here.
-fn App.replan(edit self, take layout: Layout) {
+// Every edit goes through here. A large plan takes a while, so it's worked out on another thread.
+// A signal can then drop the edit at once, which leaves main time to print the unsaved list.
+fn App.replan(edit self, take layout: Layout, selected: Size) {
   if layout == @plan.layout { return }
+  towns = @plan.towns
+  plan = cores.compute(() => Frozen.of(plan_with_search(towns, layout))) else return
   @past.push(@snapshot())
   @undone.clear()
-  improve_bands(@plan.towns.value, edit layout)
-  @adopt(layout)
+  (@plan, @selected) = (plan, min(selected, max(layout.beams.size - 1, 0)))
 }
 
-fn App.adopt(edit self, layout: Layout) {
-  @plan = Frozen.of(Plan(@plan.towns, layout))
-  @selected = min(@selected, max(layout.beams.size - 1, 0))
+fn plan_with_search(towns: Frozen<List<Town>>, wanted: Layout) -> Plan {
+  var layout = wanted
+  improve_bands(towns.value, edit layout)
+  Plan(towns, layout)
 }
 
 // The town that's furthest short, or the first one if all are served.
@@ -109,15 +113,14 @@ pub fn App.add_beam(edit self, width: Width, town: Size) {
   spot = Spot { center: @plan.towns.value[town].place, radius: width.radius_in_steps * @step() }
   var layout = @plan.layout
   layout.add_beam(spot, @selected_beam()?.capacity else first_capacity)
-  @replan(layout)
-  @selected = @plan.layout.beams.size - 1
+  @replan(layout, layout.beams.size - 1)
 }
 
 pub fn App.remove_beam(edit self) {
   if @selected_beam() is none { return }
   var layout = @plan.layout
   _ = layout.beams.remove(@selected)
-  @replan(layout)
+  @replan(layout, @selected)
 }
 
 pub fn App.move_beam(edit self, steps_east: Int, steps_north: Int) {
@@ -143,31 +146,37 @@ fn App.reshape(edit self, spot: Spot) {
     layout.beams[@selected].band = none
   }
 
-  @replan(layout)
+  @replan(layout, @selected)
 }
 
 fn App.warn(edit self, warning: Str) { @warning = warning }
 
 pub fn App.undo(edit self) {
-  earlier = @past.pop() else return @warn("There's nothing to undo.")
-  @undone.push(@snapshot())
-  @restore(earlier.value)
+  earlier = copy @past.last() else return @warn("There's nothing to undo.")
+  replaced = @restore(earlier.value) else return
+  _ = @past.pop()
+  @undone.push(replaced)
 }
 
 pub fn App.redo(edit self) {
-  later = @undone.pop() else return @warn("There's nothing to redo.")
-  @past.push(@snapshot())
-  @restore(later.value)
+  later = copy @undone.last() else return @warn("There's nothing to redo.")
+  replaced = @restore(later.value) else return
+  _ = @undone.pop()
+  @past.push(replaced)
 }
 
 fn App.snapshot(self) -> Frozen<Snapshot> {
   Frozen.of(Snapshot { layout: @plan.layout, selected: @selected })
 }
 
-// There's no search here, so the bands come back just as they were.
-fn App.restore(edit self, snapshot: Snapshot) {
-  @selected = snapshot.selected
-  @adopt(snapshot.layout)
+// There's no search here, so the bands come back just as they were. Returns the state that it
+// replaced, or none if a signal stopped it, as in `replan`.
+fn App.restore(edit self, snapshot: Snapshot) -> Frozen<Snapshot>? {
+  towns = @plan.towns
+  plan = try cores.compute(() => Frozen.of(Plan(towns, snapshot.layout)))
+  replaced = @snapshot()
+  (@plan, @selected) = (plan, snapshot.selected)
+  replaced
 }
 
 pub fn App.open_dialog(edit self, dialog: Dialog) {
@@ -186,7 +195,7 @@ pub fn App.enter_setting(edit self, setting: Setting) {
     else return @warn("Type a whole number from {setting.low} to {setting.high.with_commas()}.")
   var layout = @plan.layout
   setting.set_in(edit layout, @selected, value)
-  @replan(layout)
+  @replan(layout, @selected)
   @close_dialog()
 }
 

@@ -89,6 +89,12 @@ test "an interruption prints unsaved work, and leaves the file alone" {
   expect Stdout.out.contains(one_beam) and not Fs.files.has("beams.csv")
 }
 
+test "a signal prints unsaved work too" {
+  Signals.after(2s, each(:term, :hup))
+  expect run_with_keys("n") == 130 and Signals.exit_signal is not none
+  expect Stdout.out.contains("{list_header}{one_beam}") and not Fs.files.has("beams.csv")
+}
+
 test "a failed save is reported, keeps the old list and doesn't quit" {
   Fs.files["beams.csv"] = "{list_header}{one_beam}".into_bytes()
   Fs.free_bytes = 0

@@ -1,4 +1,5 @@
 // How the screen is laid out.
+import tasks
 import extra/term_ui as ui
 import ./app { App }
 import ./dialogs
@@ -14,6 +15,9 @@ const key_hints = "n/w add  arrows move  +/- size  Tab next  t towns  s save  q 
 // This runs again after every key, so change the state only inside a handler. `path` is where the
 // beam list is saved.
 pub fn show(edit app: App, path: Path) {
+  // After a signal there's no time for the keys that are still waiting.
+  if tasks.is_canceled() { return }
+
   ui.intercept_keys(event => app.dialog is none and handle_key(edit app, event, path))
 
   panels.summary(app.plan.value)

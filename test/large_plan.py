@@ -1,6 +1,8 @@
 #!/usr/bin/env python3
 """Edits a large plan in the built program, $PROGRAM, and checks the rules on the list that it saves.
 
+It then stops the program while it's busy, and checks the list that it prints.
+
 The numbers of towns and beams can be given as arguments.
 """
 import csv
@@ -8,16 +10,26 @@ import fcntl
 import os
 import pty
 import random
+import re
+import signal
 import struct
 import subprocess
 import sys
 import termios
+import threading
 import time
+from pathlib import Path
 
 TOWN_COUNT, BEAM_COUNT = map(int, sys.argv[1:] or [20_000, 400])
 BANDS = set("ABCD")
 SEPARATION = 30
 EDITS = b"nwLLj+\tx-k"
+
+# A development build writes this about the flow library's own contracts. No other build does.
+SLOW_CONTRACT_NOTE = re.compile(
+    rb"note: Testing a `require` in `[\w.]+` is slow, so this development build will mostly skip it, "
+    rb"and others like it\. A plain build or a release tests them unless they're proved\.\n"
+)
 
 
 def write_inputs():
@@ -39,36 +51,64 @@ def write_inputs():
             print(f"{number},{place()},{radius},{capacity},,,{len(BANDS)},{SEPARATION}", file=file)
 
 
+class Program:
+    """The built program, on a terminal of its own."""
+
+    def __init__(self):
+        self.keyboard, terminal = pty.openpty()
+        fcntl.ioctl(terminal, termios.TIOCSWINSZ, struct.pack("4H", 50, 160, 0, 0))
+        command = [os.environ["PROGRAM"], "towns.csv", "beams.csv"]
+        self.process = subprocess.Popen(command, stdin=terminal, stdout=terminal, stderr=subprocess.PIPE)
+        os.close(terminal)
+        self.output = b""
+        self.wait_for(b"Served")
+
+    def type(self, keys):
+        os.write(self.keyboard, keys)
+
+    def wait_for(self, text):
+        while text not in self.output:
+            self.output += os.read(self.keyboard, 65536)
+
+    def finish(self):
+        """Returns its exit code and its standard error."""
+        try:
+            while chunk := os.read(self.keyboard, 65536):
+                self.output += chunk
+        except OSError:
+            pass  # The program has closed the terminal.
+
+        _, errors = self.process.communicate()
+        return self.process.returncode, SLOW_CONTRACT_NOTE.sub(b"", errors, count=1)
+
+
 def edit_and_save():
-    keyboard, terminal = pty.openpty()
-    fcntl.ioctl(terminal, termios.TIOCSWINSZ, struct.pack("4H", 50, 160, 0, 0))
-    command = [os.environ["PROGRAM"], "towns.csv", "beams.csv"]
-    program = subprocess.Popen(command, stdin=terminal, stdout=terminal, stderr=subprocess.PIPE)
-    os.close(terminal)
-
-    screen = b""
-    while b"Served" not in screen:
-        screen += os.read(keyboard, 65536)
-
+    program = Program()
     start = time.monotonic()
-    os.write(keyboard, EDITS + b"sq")
-    try:
-        while os.read(keyboard, 65536):
-            pass
-    except OSError:
-        pass  # The program has closed the terminal.
-
-    _, errors = program.communicate()
-    assert (program.returncode, errors) == (0, b""), errors
+    program.type(EDITS + b"sq")
+    ending = program.finish()
+    assert ending == (0, b""), ending
     print(f"{(time.monotonic() - start) / len(EDITS) * 1000:.0f} ms for each edit")
 
 
-def read_table(name):
-    with open(name) as file:
-        return [
-            {column: cell if column in ("name", "band") else int(cell) for column, cell in row.items()}
-            for row in csv.DictReader(file)
-        ]
+def stop_while_busy():
+    """Sends SIGTERM while a long queue of edits is waiting, and returns the list that's printed."""
+    program = Program()
+    program.type(b"+")
+    program.wait_for(b"(unsaved)")
+    program.type(b"l" * 2000)
+    threading.Timer(1, program.process.terminate).start()
+    ending = program.finish()
+    message = b"patchwork: interrupted, so the unsaved beam list is printed instead\n"
+    assert ending == (-signal.SIGTERM, message), ending
+    return program.output[program.output.index(b"beam,x_km") :].decode()
+
+
+def parse_table(text):
+    return [
+        {column: cell if column in ("name", "band") else int(cell) for column, cell in row.items()}
+        for row in csv.DictReader(text.splitlines())
+    ]
 
 
 def distance_squared(a, b):
@@ -96,5 +136,11 @@ def check_rules(towns, beams):
 
 
 write_inputs()
+towns = parse_table(Path("towns.csv").read_text())
+
 edit_and_save()
-check_rules(read_table("towns.csv"), read_table("beams.csv"))
+saved = Path("beams.csv").read_text()
+check_rules(towns, parse_table(saved))
+
+check_rules(towns, parse_table(stop_while_busy()))
+assert Path("beams.csv").read_text() == saved
