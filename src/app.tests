@@ -1,5 +1,84 @@
 import tasks
-import ./samples { town }
+import ./layout { Band }
+import ./samples { beam, layout_of, town }
+
+// Opens a list that was saved with these bands, which needn't be the best ones.
+fn opened(towns: [Town], layout: Layout) -> App {
+  App(copy towns, format_beam_list(Plan(Frozen.of(copy towns), layout)))
+}
+
+fn App.bands(self) -> List<Band?> { @plan.layout.beams.map(each => each.band) }
+
+// A step is 10 km on this map.
+const two_towns: List<Town> = [town(0, 0, 5), town(500, 0, 70)]
+
+// Beams 1 and 2 are rivals for the only band. Beam 1 has it, though beam 2 would carry more. Beams
+// 3 and 4 are far from them.
+fn poor_layout() -> Layout {
+  layout_of([beam(0, 0, 300), beam(500, 0, 300), beam(0, 900, 10), beam(500, 900, 10)], 1)
+}
+
+test "a saved list opens with its own bands, even if others would meet more demand" {
+  app = opened(two_towns, poor_layout())
+  expect app.bands() == [some(0), none, some(0), some(0)]
+  expect app.plan.service.loads == [5, 0, 0, 0] and not app.has_unsaved_changes()
+}
+
+test "better bands are looked for if the list was edited, or the towns load it differently" {
+  list = format_beam_list(Plan(Frozen.of(two_towns), poor_layout()))
+  app = each(
+    App(two_towns, list.replace("A,5,", "A,,")),
+    App([town(0, 0, 6), town(500, 0, 70)], list),
+  )
+  expect app.plan.service.loads == [0, 70, 0, 0] and app.has_unsaved_changes()
+}
+
+type Edit = add | remove | move | resize | set_capacity | set_separation
+
+fn App.make(edit self, change: Edit) {
+  @typed = "7"
+  match change {
+    :add => @add_beam(:narrow, 0)
+    :remove => @remove_beam()
+    :move => @move_beam(1, 0)
+    :resize => @resize_beam(1)
+    :set_capacity => @enter_setting(:capacity)
+    :set_separation => @enter_setting(:separation)
+  }
+}
+
+test "every edit looks for better bands, and undo brings back the old ones" {
+  var app = opened(two_towns, poor_layout())
+  app.select_next(2)
+  app.make(each(Edit.all))
+  expect app.plan.service.served[1] == 70
+  app.undo()
+  expect app.plan == opened(two_towns, poor_layout()).plan
+}
+
+test "a setting that's entered unchanged isn't an edit" {
+  var app = opened(two_towns, poor_layout())
+  app.typed = "1"
+  app.enter_setting(:band_count)
+  expect app.plan.service.loads == [5, 0, 0, 0] and app.past.is_empty()
+}
+
+test "the beam that's moved or resized into a clash gives way" {
+  (band_count, second_choice) = each((2, some(Band(1))), (1, none))
+  var app = opened(two_towns, layout_of([beam(200, 0, 20), beam(250, 0, 20)], band_count))
+  expect app.bands() == [some(0), some(0)]
+
+  moved = each(0, 1)
+  app.select_next(moved)
+  if each(true, false) { app.move_beam(1 - 2 * moved, 0) } else { app.resize_beam(1) }
+  expect app.bands()[moved] == second_choice and app.bands()[1 - moved] == some(0)
+}
+
+test "a beam that's moved with no clash keeps its band, though a lower one is free" {
+  var app = opened(two_towns, layout_of([beam(200, 0, 20, band: 2)], 3))
+  app.move_beam(1, 0)
+  expect app.bands() == [some(2)]
+}
 
 test "an edit, an undo or a redo that a signal cuts short changes nothing" {
   var app = App([town(0, 0, 700), town(500, 0, 40)], "")

@@ -77,6 +77,14 @@ test "a saved plan can be opened and carried on" {
     == "{list_header}1,0,0,30,1000,A,700,4,400\n2,500,0,80,1000,B,40,4,400\n"
 }
 
+test "a saved list opens as it was, and the first edit finds better bands" {
+  poor = "{list_header}1,500,0,300,90,A,40,1,0\n2,0,0,300,90,none,0,1,0\n"
+  Fs.files["beams.csv"] = copy poor.bytes
+  expect run_with_keys("sq") == 0 and Fs.files["beams.csv"] == poor
+  expect run_with_keys("ksq") == 0
+  expect Fs.files["beams.csv"] == "{list_header}1,500,10,300,90,none,0,1,0\n2,0,0,300,90,A,90,1,0\n"
+}
+
 test "a list that was edited to break the rules is put right" {
   Fs.files["beams.csv"] =
     "{list_header}1,500,0,300,90,A,999,1,0\n2,0,0,300,90,A,999,1,0\n".into_bytes()
