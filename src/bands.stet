@@ -1,5 +1,5 @@
 // The rules for sharing bands.
-import ./geometry { Separation, are_too_close }
+import ./geometry { are_far_enough }
 import ./layout { Band, Beam, Layout }
 
 // Beams that are too close never share a band, and every band that's in use exists.
@@ -26,7 +26,7 @@ spec fn is_blocked(layout: Layout, at: Int, band: Int) -> Bool {
     other != at
       and beam.band is some(used)
       and used == band
-      and are_too_close(layout.beams[at].spot, beam.spot, layout.separation)
+      and not are_far_enough(layout.beams[at].spot, beam.spot, layout.separation)
   }
 }
 

@@ -1,7 +1,9 @@
 // A layout with its bands settled and its towns divided. The screen and the beam list both come
 // from a Plan, and there's no way to make one that breaks a rule.
 import ./bands { differ_only_in_bands, has_no_clash, settle_bands, wastes_no_band }
-import ./geometry { overlap_is_too_close }
+import ./geometry {
+  Point, is_at_least, is_inside, overlap_is_too_close, separation_is_between_edges,
+}
 import ./layout { Layout }
 import ./service { Service, divide_demand, is_best, is_sound }
 import ./towns { Town }
@@ -38,9 +40,9 @@ fn rank_shortfalls(unserved: [Size]) -> List<Size> {
 }
 
 // No customer, wherever they are, hears two beams on one band.
-pub proof fn no_place_is_jammed(plan: Plan, place: geometry.Point, a: Size, b: Size) {
+pub proof fn no_place_is_jammed(plan: Plan, place: Point, a: Size, b: Size) {
   require a < b < plan.layout.beams.size
-  require plan.layout.beams[a].spot.covers(place), plan.layout.beams[b].spot.covers(place)
+  require is_inside(place, plan.layout.beams[a].spot), is_inside(place, plan.layout.beams[b].spot)
   claim plan.layout.beams[a].band is none or plan.layout.beams[a].band != plan.layout.beams[b].band
 
   overlap_is_too_close(
@@ -48,6 +50,22 @@ pub proof fn no_place_is_jammed(plan: Plan, place: geometry.Point, a: Size, b: S
     plan.layout.beams[b].spot,
     plan.layout.separation,
     place,
+  )
+}
+
+// Customers of two beams on one band are at least the separation apart, wherever they are.
+pub proof fn customers_are_kept_apart(plan: Plan, a: Size, in_a: Point, b: Size, in_b: Point) {
+  require a < b < plan.layout.beams.size
+  require is_inside(in_a, plan.layout.beams[a].spot), is_inside(in_b, plan.layout.beams[b].spot)
+  require plan.layout.beams[a].band is some(band) and plan.layout.beams[b].band == band
+  claim is_at_least(plan.layout.separation, in_a, in_b)
+
+  separation_is_between_edges(
+    plan.layout.beams[a].spot,
+    plan.layout.beams[b].spot,
+    plan.layout.separation,
+    in_a,
+    in_b,
   )
 }
 

@@ -2,6 +2,7 @@
 part service_bound
 
 import ./coverage { Bottleneck, Coverage, Share, find_bottleneck }
+import ./geometry { is_inside }
 import ./layout { Beam }
 import ./towns { Town }
 
@@ -31,7 +32,7 @@ pub spec fn stays_in_reach(shares: [Share], towns: [Town], beams: [Beam]) -> Boo
     share.town < towns.size
       and share.beam < beams.size
       and beams[share.beam].band is not none
-      and beams[share.beam].spot.covers(towns[share.town].place)
+      and is_inside(towns[share.town].place, beams[share.beam].spot)
   }
 }
 
