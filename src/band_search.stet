@@ -1,7 +1,7 @@
 // Looks for a choice of bands that meets more demand, by simulated annealing. It only proposes: a
 // Plan settles whatever comes out of here, so no rule depends on the search.
 import random
-import ./bands { settle_bands }
+import ./bands { differ_only_in_bands, settle_bands }
 import ./coverage { Coverage }
 import ./layout { Band, Beam, Layout }
 import ./towns { Town }
@@ -28,6 +28,8 @@ type Search {
 // Bands change only if that meets more demand, or as much with fewer beams left out. So colors
 // don't jump about while the planner nudges a beam.
 pub fn improve_bands(towns: [Town], edit layout: Layout) {
+  claim differ_only_in_bands(layout, old layout)
+
   settle_bands(edit layout)
   if count_with_band(layout.beams) == layout.beams.size { return }
 
@@ -36,7 +38,11 @@ pub fn improve_bands(towns: [Town], edit layout: Layout) {
   for goal in Goal.all {
     found = search.anneal(goal, layout.beams)
     merit = search.merit(:most_served, found)
-    if merit > best { (best, layout.beams) = (merit, found) }
+    if merit <= best { continue }
+
+    // Only the bands are taken, so the claim doesn't depend on what the search does.
+    best = merit
+    for at in 0..layout.beams.size { layout.beams[at].band = found[at].band }
   }
 }
 

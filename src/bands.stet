@@ -41,6 +41,20 @@ pub spec fn differ_only_in_bands(a: Layout, b: Layout) -> Bool {
     }
 }
 
+// Whether this beam has a band that exists, and that none of its neighbors has.
+spec fn has_clear_band(layout: Layout, at: Int) -> Bool {
+  layout.beams[at].band is some(band)
+    and band < layout.band_count
+    and not is_blocked(layout, at, band)
+}
+
+// Beams that are far enough apart may go on sharing a band: only a clash takes one away.
+pub spec fn keeps_clear_bands(after: Layout, before: Layout) -> Bool {
+  after.beams.size == before.beams.size and every at, beam in before.beams {
+    if has_clear_band(before, at) { after.beams[at].band == beam.band }
+  }
+}
+
 // Whether no neighbor of this beam uses the band.
 pub fn is_free(layout: Layout, at: Size, band: Band) -> Bool {
   require at < layout.beams.size
@@ -73,7 +87,8 @@ fn first_free(layout: Layout, at: Size) -> Band? {
 // Makes any layout follow the rules. Beams keep the bands that they have, unless those clash.
 pub fn settle_bands(edit layout: Layout) {
   claim has_no_clash(layout), wastes_no_band(layout)
-  claim differ_only_in_bands(layout, old layout)
+  claim differ_only_in_bands(layout, old layout), keeps_clear_bands(layout, old layout)
+  claim if has_no_clash(old layout) and wastes_no_band(old layout) { layout == old layout }
 
   drop_clashes(edit layout)
   hand_out_free_bands(edit layout)
@@ -82,7 +97,8 @@ pub fn settle_bands(edit layout: Layout) {
 // Of two beams that clash, the later one gives way.
 fn drop_clashes(edit layout: Layout) {
   claim has_no_clash(layout)
-  claim differ_only_in_bands(layout, old layout)
+  claim differ_only_in_bands(layout, old layout), keeps_clear_bands(layout, old layout)
+  claim if has_no_clash(old layout) { layout == old layout }
 
   for at in reverse 0..layout.beams.size {
     band = layout.beams[at].band else continue
@@ -94,6 +110,11 @@ fn hand_out_free_bands(edit layout: Layout) {
   proved require has_no_clash(layout)
   claim has_no_clash(layout), wastes_no_band(layout)
   claim differ_only_in_bands(layout, old layout)
+  claim every at, beam in old layout.beams {
+    if beam.band is not none { layout.beams[at].band == beam.band }
+  }
+
+  claim if wastes_no_band(old layout) { layout == old layout }
 
   for at in 0..layout.beams.size {
     if layout.beams[at].band is none { layout.beams[at].band = first_free(layout, at) }

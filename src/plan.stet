@@ -1,8 +1,10 @@
 // A layout with its bands settled and its towns divided. The screen and the beam list both come
 // from a Plan, and there's no way to make one that breaks a rule.
-import ./bands { differ_only_in_bands, has_no_clash, settle_bands, wastes_no_band }
+import ./bands {
+  differ_only_in_bands, has_no_clash, keeps_clear_bands, settle_bands, wastes_no_band,
+}
 import ./geometry {
-  Point, is_at_least, is_inside, overlap_is_too_close, separation_is_between_edges,
+  Point, are_far_enough, is_at_least, is_inside, overlap_is_too_close, separation_is_between_edges,
 }
 import ./layout { Layout }
 import ./service { Service, divide_demand, is_best, is_sound }
@@ -21,6 +23,10 @@ pub type Plan {
 
 pub fn Plan.new(take towns: Frozen<List<Town>>, wanted: Layout) -> Plan {
   claim result.towns == towns, differ_only_in_bands(result.layout, wanted)
+  claim keeps_clear_bands(result.layout, wanted)
+
+  // A plan's own layout comes back unchanged, which undo and opening a saved list rely on.
+  claim if has_no_clash(wanted) and wastes_no_band(wanted) { result.layout == wanted }
 
   var layout = wanted
   settle_bands(edit layout)
@@ -67,6 +73,16 @@ pub proof fn customers_are_kept_apart(plan: Plan, a: Size, in_a: Point, b: Size,
     in_a,
     in_b,
   )
+}
+
+// A beam that's far enough from all the others is never left without a band.
+pub proof fn lone_beam_has_band(plan: Plan, lone: Size) {
+  require lone < plan.layout.beams.size
+  require every at, beam in plan.layout.beams {
+    at == lone or are_far_enough(plan.layout.beams[lone].spot, beam.spot, plan.layout.separation)
+  }
+
+  claim plan.layout.beams[lone].band is not none
 }
 
 // Why a town is left short.
