@@ -7,7 +7,7 @@ import ./geometry {
   Point, are_far_enough, is_at_least, is_inside, overlap_is_too_close, separation_is_between_edges,
 }
 import ./layout { Layout }
-import ./service { Service, divide_demand, is_best, is_sound }
+import ./service { Service, divide_demand, is_best, is_sound, nobody_is_short_needlessly }
 import ./towns { Town }
 
 pub type Plan {
@@ -20,6 +20,20 @@ pub type Plan {
   claim has_no_clash(@layout), wastes_no_band(@layout)
   claim is_sound(@service, @towns.value, @layout.beams)
   claim is_best(@service.shares, @towns.value, @layout.beams)
+  claim ranks_shortfalls(@short_towns, @service.unserved)
+
+// The list has every town that's short and no other, each once, with the largest shortfall first.
+pub spec fn ranks_shortfalls(short_towns: [Size], unserved: [Size]) -> Bool {
+  (every town in short_towns { town < unserved.size and unserved[town] > 0 })
+    and (every town, mbps in unserved {
+      if mbps > 0 { short_towns.has(town) }
+    })
+    and every at, later in short_towns {
+      every earlier in short_towns[..at] {
+        earlier != later and unserved[earlier] >= unserved[later]
+      }
+    }
+}
 
 pub fn Plan.new(take towns: Frozen<List<Town>>, wanted: Layout) -> Plan {
   claim result.towns == towns, differ_only_in_bands(result.layout, wanted)
@@ -36,8 +50,15 @@ pub fn Plan.new(take towns: Frozen<List<Town>>, wanted: Layout) -> Plan {
 }
 
 fn rank_shortfalls(unserved: [Size]) -> List<Size> {
+  claim ranks_shortfalls(result, unserved)
+
   var short = List<Size>()
   for at, mbps in unserved {
+    invariant every town in short { town < at }
+    invariant every i in 0..short.size {
+      every j in 0..i { short[j] != short[i] }
+    }
+
     if mbps > 0 { short.push(at) }
   }
 
@@ -92,12 +113,34 @@ pub table Cause | text: Str {
   full          | "beams full"
 }
 
+// Exactly one of these is true of a town that's short. "Beams full" means what it says: every
+// working beam over the town is at its capacity.
+pub spec fn is_true_cause(cause: Cause, plan: Plan, town: Size) -> Bool {
+  (place, beams) = (plan.towns.value[town].place, plan.layout.beams)
+  is_covered = any beam in beams { is_inside(place, beam.spot) }
+  is_reached = any beam in beams { is_inside(place, beam.spot) and beam.band is not none }
+  match cause {
+    :no_beam => not is_covered
+    :no_band => is_covered and not is_reached
+    :full => is_reached and every at, beam in beams {
+      if is_inside(place, beam.spot) and beam.band is not none {
+        plan.service.loads[at] == beam.capacity
+      }
+    }
+  }
+}
+
 // Returns none if the town has all that it wants.
 pub fn Plan.cause_of_shortfall(self, town: Size) -> Cause? {
   require town < @towns.value.size
+  claim (result is none) == (@service.unserved[town] == 0)
+  claim if result is some(cause) { is_true_cause(cause, self, town) }
 
   if @service.unserved[town] == 0 { return none }
   over = @layout.beams.filter(beam => beam.spot.covers(@towns.value[town].place))
   if over.is_empty() { return :no_beam }
-  if over.all(beam => beam.band is none) { :no_band } else { :full }
+  if over.all(beam => beam.band is none) { return :no_band }
+
+  proof nobody_is_short_needlessly(@service, @towns.value, @layout.beams, town)
+  :full
 }

@@ -9,6 +9,17 @@ test "a plan says who is left short, and why" {
     == [some(:full), some(:no_band), some(:no_beam), none, none]
 }
 
+test "a town under a full beam and one with no band is short because the beam is full" {
+  beams: List<layout.Beam> = [beam(0, 0, 10, band: 0), beam(5, 0, 10)]
+  plan = Plan(Frozen.of([town(3, 0, 130)]), layout_of(each(beams, beams.reversed()), 1))
+  expect plan.cause_of_shortfall(0) == :full
+}
+
+test "towns that are equally short keep the order of their file" {
+  towns = [town(0, 0, 7), town(0, 0, 9), town(0, 0, 0), town(0, 0, 7), town(0, 0, 9)]
+  expect Plan(Frozen.of(towns), Layout {}).short_towns == [1, 4, 0, 3]
+}
+
 test "a plan may have no beams or no towns" {
   expect Plan(Frozen.of([town(0, 0, 5)]), Layout {}).service.unserved == [5]
   expect Plan(Frozen.of([]), layout_of([beam(0, 0, 1)], 1)).service.loads == [0]

@@ -10,10 +10,36 @@ spec fn is_allowed(shares: [Share], towns: [Town], beams: [Beam]) -> Bool {
 
 spec fn total(shares: [Share]) -> Int { shares.sum(share => share.mbps) }
 
+// Unlike the code's lists, this may have any number of shares.
+spec data Division { shares: List<Share> }
+
 // With the bands as they are, no other way to divide the towns meets more demand.
 pub spec fn is_best(shares: [Share], towns: [Town], beams: [Beam]) -> Bool {
-  every rival: List<Share> {
-    if is_allowed(rival, towns, beams) { total(rival) <= total(shares) }
+  every rival: Division {
+    if is_allowed(rival.shares, towns, beams) { total(rival.shares) <= total(shares) }
+  }
+}
+
+// No town is left short while a working beam over it has room.
+pub proof fn nobody_is_short_needlessly(
+  service: Service,
+  towns: [Town],
+  beams: [Beam],
+  town: Size,
+) {
+  require is_sound(service, towns, beams), is_best(service.shares, towns, beams)
+  require town < towns.size, service.unserved[town] > 0
+  claim every at, beam in beams {
+    if is_inside(towns[town].place, beam.spot) and beam.band is not none {
+      service.loads[at] == beam.capacity
+    }
+  } by {
+    // Otherwise the same division with one more megabit would be a better one.
+    if service.loads[at] < beam.capacity {
+      rival = Division { shares: service.shares + [Share { town, beam: at, mbps: 1 }] }
+      prove is_allowed(rival.shares, towns, beams)
+      prove total(rival.shares) == total(service.shares) + 1
+    }
   }
 }
 
@@ -26,10 +52,12 @@ fn confirm_best(shares: [Share], bottleneck: Bottleneck, towns: [Town], beams: [
     panic("more demand might have been met")
   }
 
-  prove every rival: List<Share> {
-    if is_allowed(rival, towns, beams) { total(rival) <= exact_bound(bottleneck, towns, beams) }
+  prove every rival: Division {
+    if is_allowed(rival.shares, towns, beams) {
+      total(rival.shares) <= exact_bound(bottleneck, towns, beams)
+    }
   } by {
-    nothing_passes_bound(rival, bottleneck, towns, beams)
+    nothing_passes_bound(rival.shares, bottleneck, towns, beams)
   }
 }
 
