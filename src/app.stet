@@ -2,7 +2,7 @@
 // or of files.
 import cores
 import ./band_search { improve_bands }
-import ./bands { is_free }
+import ./bands { differ_only_in_bands, is_free }
 import ./beam_list { format_beam_list, parse_beam_list }
 import ./geometry { Spot }
 import ./layout { Beam, Layout }
@@ -51,6 +51,12 @@ data Snapshot { layout: Layout, selected: Size }
 // put other loads on it, better bands are looked for.
 pub fn App.new(take town_list: List<Town>, beam_list: Str) -> App {
   require not town_list.is_empty()
+  claim if parse_beam_list(beam_list) returns listed {
+    as_listed = Plan(Frozen.of(town_list), listed)
+    succeeds
+      and differ_only_in_bands(result.plan.layout, listed)
+      and if format_beam_list(as_listed) == beam_list { result.plan.value == as_listed }
+  }
 
   towns = Frozen.of(town_list)
   var layout = parse_beam_list(beam_list)
@@ -92,6 +98,10 @@ pub fn App.zoom_out(edit self) {
 // Every edit goes through here. A large plan takes a while, so it's worked out on another thread.
 // A signal can then drop the edit at once, which leaves main time to print the unsaved list.
 fn App.replan(edit self, take layout: Layout, selected: Size) {
+  // Unless the edit is dropped, the beams end up just where the planner put them.
+  claim @plan.towns == old @plan.towns
+  claim @plan == old @plan or differ_only_in_bands(@plan.layout, old layout)
+
   if layout == @plan.layout { return }
   towns = @plan.towns
   plan = cores.compute(() => Frozen.of(plan_with_search(towns, layout))) else return
@@ -101,6 +111,8 @@ fn App.replan(edit self, take layout: Layout, selected: Size) {
 }
 
 fn plan_with_search(towns: Frozen<List<Town>>, wanted: Layout) -> Plan {
+  claim result.towns == towns, differ_only_in_bands(result.layout, wanted)
+
   var layout = wanted
   improve_bands(towns.value, edit layout)
   Plan(towns, layout)

@@ -12,6 +12,9 @@ import ./saving { read_beam_list }
 import ./towns { parse_towns }
 import ./view
 
+// Only saving writes a file.
+claim never uses files except [io.read_text, saving.save]
+
 // Plans satellite beams over a map of towns.
 data Options {
   towns: cli.File,  // a CSV file with the columns name, x_km, y_km and demand_mbps

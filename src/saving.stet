@@ -10,6 +10,11 @@ pub fn read_beam_list(path: Path) -> Text {
 
 // Returns whether it worked. If it didn't, the screen says why.
 pub fn save(edit app: App, path: Path) -> Bool {
+  claim before io.save(_, contents) { contents == format_beam_list((old app).plan.value) }
+  claim result == io.save returned _
+  claim app.plan == (old app).plan
+  claim never uses files except [io.save]
+
   list = format_beam_list(app.plan.value)
   io.save(path, list) catch e {
     app.note_failed_save("{e}")
