@@ -33,8 +33,18 @@ pub fn Beam.tag(self) -> Text {
   if @band is some(band) { "{@number}{band_name(band)}" } else { "{@number}!" }
 }
 
+// A beam list that repeated a number couldn't be opened again.
+pub spec fn is_taken(number: Int, beams: [Beam]) -> Bool {
+  any beam in beams { beam.number == number }
+}
+
 // The new beam goes last, and gets the lowest number that's free.
 pub fn Layout.add_beam(edit self, spot: Spot, capacity: Mbps) {
+  claim @beams.last() is some(added)
+    and @beams == old @beams + [Beam { number: added.number, spot, capacity }]
+    and not is_taken(added.number, old @beams)
+    and every lower in 1..added.number { is_taken(lower, old @beams) }
+
   var number = 1
   while @beams.any(beam => beam.number == number) { number += 1 }
   @beams.push(Beam { number, spot, capacity })

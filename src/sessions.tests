@@ -1,0 +1,148 @@
+// Types generated keys into the whole interface. After each, the screen and the saved list have to
+// agree with each other and with a plain model, and the list has to open as the same plan.
+import system { FakeDisk }
+import extra/term_ui as ui
+import ./app { App }
+import ./samples { town }
+import ./towns { Town }
+import ./view
+
+with Fs, Disk = FakeDisk.new()
+
+// A step is 10 km on this map. Most of the towns are close, so that beams compete for them.
+const villages: List<Town> = [
+  town(0, 0, 2300),
+  town(60, 0, 940),
+  town(30, 50, 1210),
+  town(150, -20, 470),
+  town(500, 200, 825),
+]
+
+table Action   | keys: Str {
+  add_narrow   | "n"
+  add_wide     | "w"
+  remove       | "x"
+  select_next  | "\t"
+  go_east      | "l"
+  go_far_south | "J"
+  widen        | "+"
+  cut_capacity | "c300\r"
+  two_bands    | "b2\r"
+  no_gap       | "g0\r"
+  undo         | "u"
+  redo         | "r"
+}
+
+data ModelBeam { number: Int, x: Int, y: Int, radius: Int, capacity: Int }
+
+// What the planner has asked for. The bands and loads are the program's to choose.
+data Wishes {
+  beams: List<ModelBeam> = [],
+  selected: Int = 0,
+  band_count: Int = 4,
+  separation: Int = 50,
+}
+
+data Model { now: Wishes = Wishes {}, past: List<Wishes> = [], undone: List<Wishes> = [] }
+
+fn Wishes.add(edit self, neediest: Town, radius: Int) {
+  var number = 1
+  while @beams.any(beam => beam.number == number) { number += 1 }
+  capacity = @beams.get(@selected)?.capacity else 1000
+  @beams.push(ModelBeam { number, x: neediest.place.x, y: neediest.place.y, radius, capacity })
+  @selected = @beams.size - 1
+}
+
+fn Model.apply(edit self, action: Action, neediest: Town) {
+  var next = @now
+  (at, count) = (next.selected, next.beams.size)
+  match action {
+    :add_narrow => next.add(neediest, 30)
+    :add_wide => next.add(neediest, 80)
+    :remove => if count > 0 {
+      _ = next.beams.remove(at)
+      next.selected = max(min(at, count - 2), 0)
+    }
+    :go_east => if count > 0 { next.beams[at].x += 10 }
+    :go_far_south => if count > 0 { next.beams[at].y -= 50 }
+    :widen => if count > 0 { next.beams[at].radius += 10 }
+    :cut_capacity => if count > 0 { next.beams[at].capacity = 300 }
+    :two_bands => next.band_count = 2
+    :no_gap => next.separation = 0
+    :select_next => {
+      if count > 0 { @now.selected = (at + 1) % count }
+      return
+    }
+    :undo => {
+      if @past.pop() is some(earlier) { @undone.push(replace(edit @now, earlier)) }
+      return
+    }
+    :redo => {
+      if @undone.pop() is some(later) { @past.push(replace(edit @now, later)) }
+      return
+    }
+  }
+
+  if next == @now { return }
+  @past.push(replace(edit @now, next))
+  @undone.clear()
+}
+
+// Types the keys, and returns the words in each row of the screen's table of beams.
+fn press(edit app: App, keys: Str) -> List<List<Text>> {
+  var session = ui.Session.new((40, 60))
+  session.send_keys(keys, uses_alt: false)
+  frame = session.render((edit provider) => with ui.View = edit provider {
+    view.show(edit app, "beams.csv")
+  })
+
+  var rows = List<List<Text>>()
+  for line in frame.text().lines()[3..] {
+    (_, some(row)) = line.cut_text("││") else break
+    cells = row.replace("│", "").replace(",", "").words().map(word => copy word)
+    if not cells.is_empty() { rows.push(cells) }
+  }
+
+  rows
+}
+
+fn play(actions: [Action]) {
+  run_as_written()
+  var app = App(villages, ""), model = Model {}
+  for action in actions {
+    model.apply(action, villages[app.neediest_town()])
+    on_disk = Fs.files
+    shown = press(edit app, action.keys)
+    expect Fs.files == on_disk and app.selected == model.now.selected
+
+    _ = press(edit app, "s")
+    saved = Fs.files["beams.csv"].utf8_lossy()
+    expect shown.size == model.now.beams.size and saved.lines().size == shown.size + 1
+    for at, beam in model.now.beams {
+      (band, load) = (shown[at][1], shown[at][2])
+      expect shown[at] == ["{beam.number}", band, load, "{beam.capacity}"]
+      expect saved.lines()[at + 1]
+        == "{beam.number},{beam.x},{beam.y},{beam.radius},{beam.capacity},{band},{load},"
+          + "{model.now.band_count},{model.now.separation}"
+    }
+
+    // A list with no beams has nowhere to keep the settings.
+    reopened = App(villages, saved)
+    expect (reopened.plan == app.plan or shown.is_empty()) and not reopened.has_unsaved_changes()
+  }
+}
+
+// Generated sessions are mostly short, so they start with more beams than there are bands.
+const crowded: List<Action> = [:add_wide, :add_narrow, :add_narrow, :add_wide, :add_narrow]
+
+test "the screen, the saved list and a plain model agree after any keys" (actions: List<Action>) {
+  play(crowded + actions.first_items(12))
+}
+
+test "they agree when beams are removed from the middle, and their numbers used again" {
+  play(crowded + [:select_next, :select_next, :remove, :remove, :add_wide, :add_wide, :add_wide])
+}
+
+test "they agree with no beams at all" {
+  play([each(Action.all), :add_narrow, :remove, :undo, :undo, :redo])
+}
