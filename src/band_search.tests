@@ -25,6 +25,11 @@ test "a beam that only repeats another gives up its band" {
   expect searched([town(0, 0, 90), town(12, 0, 3)], layout).service.unserved == [0, 0]
 }
 
+test "bands stay as they are if another choice is only as good" {
+  layout = layout_of([beam(0, 0, 5, band: 0), beam(9, 0, 5, band: 1), beam(0, 0, 5)], 2)
+  expect searched([town(0, 0, 50)], layout).layout == layout
+}
+
 test "four bands are enough for a honeycomb, in whatever order it was placed" {
   var cells = List.filled_by(64, at => beam(at % 8 * 100 + at / 8 % 2 * 50, at / 8 * 87, 58))
   var rng = random.new(each(0..5))

@@ -58,6 +58,14 @@ test "a file that can't be used is reported and left alone" {
   expect main() == 1 and was_logged(message) and Fs.files[name] == contents
 }
 
+test "a beam list that can't be read isn't taken for an empty one" {
+  run_as_written()
+  Fs.files["beams.csv"] = [0xff, 0xfe]
+  Stdin.after(1s, "nsq")
+  expect main() == 1 and was_logged("can't read the beam list")
+  expect Fs.files["beams.csv"] == [0xff, 0xfe]
+}
+
 const list_header =
   "beam,x_km,y_km,radius_km,capacity_mbps,band,load_mbps,band_count,separation_km\n"
 
@@ -95,6 +103,16 @@ test "a list that was edited to break the rules is put right" {
 test "an interruption prints unsaved work, and leaves the file alone" {
   expect run_with_keys("n\x03") == 130
   expect Stdout.out.contains(one_beam) and not Fs.files.has("beams.csv")
+}
+
+test "an interruption prints nothing once the work is saved" {
+  expect run_with_keys("ns\x03") == 130 and not Stdout.out.contains(list_header)
+}
+
+test "Escape at the question goes back to the plan, with nothing lost" {
+  Stdin.after(2s, "\x1b")
+  Stdin.after(3s, "sq")
+  expect run_with_keys("nq") == 0 and Fs.files["beams.csv"] == "{list_header}{one_beam}"
 }
 
 test "a signal prints unsaved work too" {

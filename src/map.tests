@@ -21,6 +21,10 @@ test "a town's mark says how much of its demand is met" {
   expect map.contains(each("●Ash", "◐Birch", "○Cedar", "[1A]", "2A"))
 }
 
+test "a town that gets only one megabit is partly served" {
+  expect drawn([town(0, 0, 100, "Ash")], [beam(0, 0, 1, 1)]).contains("◐Ash")
+}
+
 test "north is up and east is right" {
   viewport = Viewport(Region.around([town(-50, -50, 1), town(50, 50, 1)]), 0, none, 40, 20)
   expect viewport.cell_at(Point { x: 50, y: 50 }) == (36, 1)

@@ -139,6 +139,10 @@ test "the screen, the saved list and a plain model agree after any keys" (action
   play(crowded + actions.first_items(12))
 }
 
+test "they agree after every pair of actions" {
+  play([:add_wide, each(Action.all), each(Action.all)])
+}
+
 test "they agree when beams are removed from the middle, and their numbers used again" {
   play(crowded + [:select_next, :select_next, :remove, :remove, :add_wide, :add_wide, :add_wide])
 }

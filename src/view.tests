@@ -60,6 +60,10 @@ test "Tab goes around the beams" {
   expect screen_after(shift_tab).contains("Beam 3 at")
 }
 
+test "only neighbors that hold a band are blamed for a beam that has none" {
+  expect screen_after("\t\tn").contains("no band, too close to 1A n/w add")
+}
+
 test "a screen of any size can be drawn" (columns: u8, rows: u8) {
   var app = sample_app()
   _ = press(edit app, "", (Int(columns), Int(rows)))
@@ -97,6 +101,8 @@ test "a beam can't vanish or leave the map" {
   expect screen_after("L".repeat(401)).contains(each("(20000, 0)", "the end of the map"))
 }
 
+test "a warning goes away at the next key" { expect screen_after("u\t") == screen_after("\t") }
+
 test "undo brings back a beam that was removed, and selects it" {
   expect screen_after("\t\txu") == screen_after("\t\t")
 }
@@ -124,6 +130,11 @@ test "the capacity, the bands and the separation can be set" {
   expect screen_after("b2\r").contains(each("Bands AB ", "2 B 40 100"))
   expect screen_after("b26\r").contains("Bands A-Z Separation 20 km")
   expect screen_after("g500\r").contains(each("Separation 500 km", "2 without a band"))
+}
+
+test "a capacity or a separation may be 0" {
+  expect screen_after("\t\tc0\r").contains(each("3 A 0 0", "Dale 60 beams full"))
+  expect screen_after("g0\r").contains("Separation 0 km")
 }
 
 test "Escape or an empty entry changes nothing" {
@@ -162,9 +173,21 @@ test "a beam can be put on any town from the list" {
     .contains("Beam 4 at (500, 200), radius 80 km: band A, 25 Mbps")
 }
 
+test "the list has the served towns too, and its keys act on the row that's chosen" {
+  expect screen_after("c1300\rt").contains(each("Ash 1,300 1,300 0 1A:1,300", "Dale 60 60 0 3A:60"))
+  expect screen_after(each("c1300\rtn", "c1300\rt\x1b[Bttn"))
+    .contains("Beam 4 at (60, 0), radius 30 km")
+}
+
 test "? explains the keys and the marks" {
   expect screen_after("?").contains(each("set its capacity", "◐ partly served", "Esc close"))
   expect screen_after("?x\x1b") == screen_after("")
+}
+
+test "keys that are waiting when the program is stopped are dropped" {
+  var app = sample_app()
+  _ = tasks.limit_waits(0s, () => press(edit app, "\tz"))
+  expect app == sample_app()
 }
 
 test "no keys break the screen, on any map" (
