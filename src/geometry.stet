@@ -40,7 +40,7 @@ pub fn are_too_close(a: Spot, b: Spot, separation: Separation) -> Bool {
   claim result == not are_far_enough(a, b, separation)
 
   // The rule also holds for someone who measures the separation between centers.
-  claim if distance_squared(a.center, b.center) < separation * separation { result }
+  claim result or is_at_least(separation, a.center, b.center)
 
   apart = distance_squared(a.center, b.center)
   touching = a.radius + b.radius

@@ -104,6 +104,8 @@ proof fn cauchy_schwarz(ux: Int, uy: Int, r: Int, vx: Int, vy: Int, s: Int) {
 
   dot = ux * vx + uy * vy
   cross = ux * vy - uy * vx
+
+  // Lagrange's identity: these are the legs of a right triangle whose hypotenuse is at most r * s.
   prove dot * dot + cross * cross == (ux * ux + uy * uy) * (vx * vx + vy * vy)
   product_grows(ux * ux + uy * uy, vx * vx + vy * vy, r * r, s * s)
   leg_is_within_hypotenuse(dot, cross, r * s)

@@ -130,6 +130,8 @@ proof fn nothing_passes_bound(
   claim total(shares) <= exact_bound(bottleneck, towns, beams)
 
   each_share_is_counted(shares, bottleneck, towns, beams)
+
+  // No town receives more than it wants.
   sum_le(
     range_list(0, towns.size),
     at => received_outside(bottleneck, at, shares),
