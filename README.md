@@ -67,19 +67,29 @@ The beam list has each beam's band, which is a letter or `none`, and its load. E
 
 ## What's proved
 
-These hold for every plan that the program can make (src/plan.stet):
-- Beams closer than the separation never share a band, and no place on the map is under two beams of one band.
-- A beam goes without a band only if its close neighbors use every one.
+These hold for every plan that the program can make (src/plan.stet). "Inside a spot" and "far enough apart" have definitions of their own (src/geometry_rules.stet), which the code is proved to match exactly.
+- Two beams never share a band if their spots touch, or their edges are closer than the separation. So no place on the map is under two beams of one band, and customers of two such beams are at least the separation apart.
+- A beam goes without a band only if its close neighbors use every one. One that's far enough from all the others always has a band.
+- The plan's list of towns left short has every such town once and no other, with the largest shortfall first.
 
-These are checked every time that demand is divided, since a library's flow solver proposes the division. It's proved that a division which passes the checks keeps these rules, and that no plan skips them. A failed check would cancel the key and report a bug.
+These are checked every time that demand is divided, since a library's flow solver proposes the division. It's proved that a division which passes the checks keeps these rules, and that no plan skips them. That the solver passes them is only tested. A failed check would cancel the key and report a bug, or stop the program if it were opening the files.
 - A beam without a band serves nobody, and no beam serves a town outside its spot.
 - No beam carries more than its capacity.
 - Served and unserved demand add up exactly to each town's total.
 - With the bands as they are, no other division meets more demand.
+- The reason that a plan gives for a shortfall is the true one. "Beams full" means that the town is under a beam with a band, and that every such beam is at its capacity.
+
+These are proved of the steps between plans:
+- The band search changes nothing but bands. It never moves, resizes, renumbers or drops a beam, or changes a capacity or a setting.
+- Apart from that search, making a plan takes a beam's band away only if it clashes or no longer exists.
+- A new beam gets the lowest number that's free.
+- A list that's just what saving its plan would write is opened with no search for other bands.
+- Only the function that saves writes a file. It writes the current plan's list, and reports success only if the write succeeded.
 
 These are only tested:
-- The exact distances at which a spot covers a town and two spots are too close. The rules above use the program's own definitions of those.
-- The choice of which beams get a band when there aren't enough. That's a search of limited length, which may miss the best choice. It matches an exhaustive search on 100 maps of 8 beams.
-- The screen, the keys, undo, and reading and saving files.
+- That every edit looks for better bands, that the search changes them only for the better, and that a beam that's moved into a clash gives way (src/app.tests, src/band_search.tests).
+- How good the search is. It's of limited length, and may miss the best choice. It matches an exhaustive search on 100 maps of 8 beams.
+- What each key asks for, undo, and the text of the screen and the files. The proofs stop at the plan, and don't look at how it's drawn, written or read. After generated keys, the table of beams, the saved list and a plain model have to agree, and the list has to open as the same plan (src/sessions.tests).
+- That a save survives disk faults and power cuts, and that a signal prints the unsaved list even while edits are waiting (src/saving.tests, test/large_plan.py).
 
 An edit took about 15 ms with 2,000 towns and 100 beams, and about a second with 100,000 towns and 2,000 beams (test/large_plan.py).
