@@ -85,6 +85,13 @@ test "a saved plan can be opened and carried on" {
     == "{list_header}1,0,0,30,1000,A,700,4,400\n2,500,0,80,1000,B,40,4,400\n"
 }
 
+test "the bands and the separation are saved even while there are no beams" {
+  expect run_with_keys(each("b1\rg600\rsq", "b1\rg600\rqs", "nb1\rg600\rxsq")) == 0
+  expect run_with_keys("nnsq") == 0
+  expect Fs.files["beams.csv"]
+    == "{list_header}1,0,0,30,1000,A,700,1,600\n2,500,0,30,1000,none,0,1,600\n"
+}
+
 test "a saved list opens as it was, and the first edit finds better bands" {
   poor = "{list_header}1,500,0,300,90,A,40,1,0\n2,0,0,300,90,none,0,1,0\n"
   Fs.files["beams.csv"] = copy poor.bytes
