@@ -12,12 +12,14 @@ test "the list has each beam's band and load" {
 test "a list reads back as the plan that was saved" (
   drawn_towns: List<SmallTown>,
   drawn_beams: List<SmallBeam>,
-  any_beam: Beam,
+  any_beam: Beam?,
   band_count: BandCount,
   separation: Separation,
 ) {
   towns = Frozen.of(towns_from(drawn_towns))
-  saved = Plan(towns, layout_of(beams_from(drawn_beams) + [any_beam], band_count, separation))
+  var beams = beams_from(drawn_beams)
+  if any_beam is some(last) { beams.push(last) }
+  saved = Plan(towns, layout_of(beams, band_count, separation))
   expect Plan(towns, parse_beam_list(format_beam_list(saved))) == saved
 }
 

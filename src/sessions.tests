@@ -4,6 +4,7 @@ import system { FakeDisk }
 import extra/term_ui as ui
 import ./app { App }
 import ./samples { town }
+import ./saving { read_beam_list }
 import ./towns { Town }
 import ./view
 
@@ -115,6 +116,10 @@ fn play(actions: [Action]) {
     shown = press(edit app, action.keys)
     expect Fs.files == on_disk and app.selected == model.now.selected
 
+    // The planner is warned just when quitting would lose something.
+    last_saved = App(villages, read_beam_list("beams.csv"))
+    expect app.has_unsaved_changes() == (app.plan != last_saved.plan)
+
     _ = press(edit app, "s")
     saved = Fs.files["beams.csv"].utf8_lossy()
     expect shown.size == model.now.beams.size and saved.lines().size == shown.size + 1
@@ -126,9 +131,8 @@ fn play(actions: [Action]) {
           + "{model.now.band_count},{model.now.separation}"
     }
 
-    // A list with no beams has nowhere to keep the settings.
     reopened = App(villages, saved)
-    expect (reopened.plan == app.plan or shown.is_empty()) and not reopened.has_unsaved_changes()
+    expect reopened.plan == app.plan and not reopened.has_unsaved_changes()
   }
 }
 
