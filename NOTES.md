@@ -22,8 +22,7 @@
 - Beams keep their bands through an edit, unless they clash, or other bands meet more demand, or as much with fewer beams left out. When a beam is moved or resized into a clash, it's the first to give way.
 - The division meets the most demand in total, and doesn't try to spread a shortfall evenly.
 - Towns that are equally short are listed in the order of their file.
-- A beam list may be edited by hand, with bands and loads left blank. Loads are always worked out again, and bands that clash are replaced. The plan shows as unsaved whenever a save would change the file, except that a missing or blank file counts as a list with no beams.
+- A beam list may be edited by hand, with bands and loads left blank. Loads are always worked out again, and bands that clash are replaced. The plan shows as unsaved whenever a save would change the file, except that a missing or blank file counts as a new plan.
 - A beam list with other columns, or a town file with no towns or a bad row, is refused with exit code 1.
-- A list with no beams has no row to keep the settings in, so it opens with a new plan's.
 - Only saving writes the file, and it replaces whatever is there, even if someone else has changed it.
 - `q` asks about unsaved changes. Ctrl-C and signals don't, and print the unsaved list to standard output. A signal drops any edit that's still being worked out, and the keys behind it.

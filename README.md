@@ -59,7 +59,7 @@ Both are CSV, with whole numbers. Places are kilometers east and north of any or
     Madrid,0,0,1500
     Barcelona,490,108,950
 
-The beam list has each beam's band, which is a letter or `none`, and its load. Every row repeats the plan's two settings.
+The beam list has each beam's band, which is a letter or `none`, and its load. Every row repeats the plan's two settings. If you've changed those and there are no beams, they have one row to themselves, as in `,,,,,,,2,400`.
 
     beam,x_km,y_km,radius_km,capacity_mbps,band,load_mbps,band_count,separation_km
     1,0,0,60,1000,A,1000,4,200

@@ -213,7 +213,7 @@ pub fn App.enter_setting(edit self, setting: Setting) {
 
 pub fn App.has_unsaved_changes(self) -> Bool {
   saved = @saved_list else return true
-  if saved.value.is_blank() { return not @plan.layout.beams.is_empty() }
+  if saved.value.is_blank() { return @plan.layout != Layout {} }
   saved.value != format_beam_list(@plan.value)
 }
 

@@ -1,5 +1,6 @@
 // The CSV file that a plan is saved in. It has a row for each beam, and every row repeats the band
-// count and the separation, so that it stays one plain table.
+// count and the separation, so that it stays one plain table. With no beams, those two have a row
+// to themselves, unless they're a new plan's.
 import csv
 import ./geometry { Coordinate, Point, Radius, Separation, Spot }
 import ./layout { Band, BandCount, Beam, BeamNumber, Layout, band_name, parse_band }
@@ -22,6 +23,10 @@ data Row {
 
 Row is csv.Csv { is_saved = true }
 
+data Settings { band_count: BandCount, separation_km: Separation }
+
+Settings is csv.Csv { is_saved = true }
+
 pub type Problem =
   | wrong_columns
   | repeated_beam(BeamNumber)
@@ -43,6 +48,15 @@ pub Problem is Shown {
 pub fn format_beam_list(plan: Plan) -> Text {
   var writer = csv.Writer.for_programs(',', line_ending: :lf)
   writer.write_header<Row>()
+  if plan.layout.beams.is_empty() and plan.layout != Layout {} {
+    settings = Settings {
+      band_count: plan.layout.band_count,
+      separation_km: plan.layout.separation,
+    }
+
+    writer.write_record(settings) catch _ { panic("every row can be written") }
+  }
+
   for at, beam in plan.layout.beams {
     row = Row {
       beam: beam.number,
@@ -73,11 +87,18 @@ pub fn parse_beam_list(text: Str) -> Layout {
   reader.rename_columns(name => name.trim())
   if reader.names.sorted() != csv.column_names<Row>().sorted() { fail Problem.wrong_columns }
 
+  options = csv.RecordOptions { trim_cells: true }
+  var is_first = true
   while reader.next() {
-    row = reader.decode<Row>(csv.RecordOptions { trim_cells: true })
-    if layout.beams.is_empty() {
-      (layout.band_count, layout.separation) = (row.band_count, row.separation_km)
-    } else if row.band_count != layout.band_count or row.separation_km != layout.separation {
+    if replace(edit is_first, false) {
+      settings = reader.decode<Settings>(options)
+      (layout.band_count, layout.separation) = (settings.band_count, settings.separation_km)
+      has_only_settings = reader.row.count(cell => not cell.is_blank()) == 2
+      if has_only_settings { continue }
+    }
+
+    row = reader.decode<Row>(options)
+    if row.band_count != layout.band_count or row.separation_km != layout.separation {
       fail Problem.settings_differ(row.beam)
     }
 

@@ -30,6 +30,23 @@ test "a list that's written by hand may leave bands and loads blank" {
 
 test "a list may be empty" { expect parse_beam_list(each("", "\n", header)) == Layout {} }
 
+test "settings have a row of their own only if there's no beam to carry them" {
+  expect format_beam_list(Plan(Frozen.of([]), layout_of([], 3, 9))) == "{header},,,,,,,3,9\n"
+  expect format_beam_list(Plan(Frozen.of([]), Layout {})) == header
+}
+
+test "beams may be written under a row of settings, and have to agree with it" {
+  first = "{header},,,,,,,3,9\n"
+  expect parse_beam_list("{first}1,0,0,5,100,,,3,9") == layout_of([beam(0, 0, 5)], 3, 9)
+  expect parse_beam_list("{first}1,0,0,5,100,,,4,9") fails Problem.settings_differ(1)
+}
+
+test "a beam that's partly filled in isn't taken for a row of settings" {
+  expect parse_beam_list(
+    header + each("1,,,,,,,3,9", ",0,0,5,100,A,0,3,9", ",,,,,A,,3,9", "1,,,,,,,3,")
+  ) fails csv.RecordError { line: 2, .. }
+}
+
 test "a list that's wrong is refused" {
   first = "{header}1,0,0,5,100,A,0,3,9\n"
   expect parse_beam_list("{first}1,0,0,5,100,B,0,3,9") fails Problem.repeated_beam(1)

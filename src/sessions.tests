@@ -122,7 +122,13 @@ fn play(actions: [Action]) {
 
     _ = press(edit app, "s")
     saved = Fs.files["beams.csv"].utf8_lossy()
-    expect shown.size == model.now.beams.size and saved.lines().size == shown.size + 1
+    expect shown.size == model.now.beams.size
+    if shown.is_empty() and model.now != Wishes {} {
+      expect saved.lines()[1..] == [",,,,,,,{model.now.band_count},{model.now.separation}"]
+    } else {
+      expect saved.lines().size == shown.size + 1
+    }
+
     for at, beam in model.now.beams {
       (band, load) = (shown[at][1], shown[at][2])
       expect shown[at] == ["{beam.number}", band, load, "{beam.capacity}"]
