@@ -1,3 +1,4 @@
+import random
 import tasks
 import ./layout { Band }
 import ./samples { beam, layout_of, town }
@@ -54,6 +55,29 @@ test "every edit looks for better bands, and undo brings back the old ones" {
   expect app.plan.service.served[1] == 70
   app.undo()
   expect app.plan == opened(two_towns, poor_layout()).plan
+}
+
+// Opens 200 pairs of beams that are far apart. Each pair are rivals for the only band, which the
+// one that carries more has. If they're joined, an idle beam over them all is every beam's
+// neighbor.
+fn opened_pairs(seed: u64, are_joined: Bool) -> App {
+  var rng = random.new(seed), towns = List<Town>(), beams = List<Beam>()
+  for pair in 0..200 {
+    (x, y, demand) = (pair % 20 * 300, pair / 20 * 300, 500 + rng.below(500))
+    towns += [town(x, y, demand), town(x + 50, y, demand - 1 - rng.below(400))]
+    beams += [beam(x, y, 30, 1000), beam(x + 50, y, 30, 1000)]
+  }
+
+  if are_joined { beams.push(beam(0, 0, 9000, 0)) }
+  opened(towns, layout_of(beams, 1))
+}
+
+test "an edit in one corner of a large map doesn't cut off towns in the others" {
+  var app = opened_pairs(each(1, 2, 3), each(false, true))
+  before = app.plan.service.served
+  app.typed = "0"
+  app.enter_setting(:capacity)
+  expect app.plan.service.served[2..] == before[2..]
 }
 
 test "a setting that's entered unchanged isn't an edit" {
