@@ -49,6 +49,33 @@ test "bands change only for the better" (
       > (before.service.served.sum(), count_with_band(before.layout.beams))
 }
 
+// The demand that these beams meet, and how many of them have a band.
+fn merit_of_island(plan: Plan, first: Size, end: Size) -> (Int, Int) {
+  (plan.service.loads[first..end].sum(), count_with_band(plan.layout.beams[first..end]))
+}
+
+// The islands are too far apart to affect each other, so none has to pay for another's gain.
+test "bands change only for the better in each part of the map" (seed: u64) {
+  (island_count, beams_each) = (40, 5)
+  var rng = random.new(seed), towns = List<Town>(), beams = List<Beam>()
+  for island in 0..island_count {
+    west = 400 * island
+    towns += List.filled_by(6, _ => town(west + rng.below(80), rng.below(80), rng.below(90)))
+    beams += List.filled_by(
+      beams_each,
+      _ => beam(west + rng.below(80), rng.below(80), 10 + rng.below(40)),
+    )
+  }
+
+  before = Plan(Frozen.of(towns), layout_of(beams, 1 + rng.below(3)))
+  after = searched(towns, before.layout)
+  for first in 0..beams.size by beams_each {
+    end = first + beams_each
+    expect after.layout.beams[first..end] == before.layout.beams[first..end]
+      or merit_of_island(after, first, end) > merit_of_island(before, first, end)
+  }
+}
+
 // Tries every way to give bands to the beams from `next` on, which have none.
 fn most_possible(towns: [Town], take layout: Layout, next: Size) -> Int {
   if next == layout.beams.size { return divide_demand(towns, layout.beams).served.sum() }
