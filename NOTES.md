@@ -19,7 +19,7 @@
 - A new plan has 4 bands and a separation of 50 km. There can be 1 to 26 bands, and their colors repeat after 8.
 - The first beam has 1,000 Mbps, and later ones copy the selected beam's capacity. A narrow beam's radius starts at 3 steps, and a wide one's at 8.
 - A new beam gets the lowest free number, and beams never change their numbers.
-- Beams keep their bands through an edit, unless they clash, or other bands meet more demand, or as much with fewer beams left out. When a beam is moved or resized into a clash, it's the first to give way.
+- Beams keep their bands through an edit, unless they clash, or other bands meet more demand, or as much with fewer beams left out. Each trade of bands among neighbors has to gain by itself, so a gain in one place never brings an unrelated loss in another. When a beam is moved or resized into a clash, it's the first to give way.
 - The division meets the most demand in total, and doesn't try to spread a shortfall evenly.
 - Towns that are equally short are listed in the order of their file.
 - A beam list may be edited by hand, with bands and loads left blank. Loads are always worked out again, and bands that clash are replaced. The plan shows as unsaved whenever a save would change the file, except that a missing or blank file counts as a new plan.

@@ -1,5 +1,6 @@
 // Looks for a choice of bands that meets more demand, by simulated annealing. It only proposes: a
 // Plan settles whatever comes out of here, so no rule depends on the search.
+import graph { UnionFind }
 import random
 import ./bands { differ_only_in_bands, settle_bands }
 import ./coverage { Coverage }
@@ -26,7 +27,8 @@ type Search {
 }
 
 // Bands change only if that meets more demand, or as much with fewer beams left out. So colors
-// don't jump about while the planner nudges a beam.
+// don't jump about while the planner nudges a beam. The search wanders all over the map, so each
+// trade that it finds is judged by itself, and a gain in one place can't pay for a loss in another.
 pub fn improve_bands(towns: [Town], edit layout: Layout) {
   claim differ_only_in_bands(layout, old layout)
 
@@ -34,16 +36,44 @@ pub fn improve_bands(towns: [Town], edit layout: Layout) {
   if count_with_band(layout.beams) == layout.beams.size { return }
 
   search = Search(towns, layout)
-  var best = search.merit(:most_served, layout.beams)
   for goal in Goal.all {
-    found = search.anneal(goal, layout.beams)
-    merit = search.merit(:most_served, found)
-    if merit <= best { continue }
+    search.take_gains(edit layout, search.anneal(goal, layout.beams))
+  }
+
+  // Taking one trade without another may have left a band free.
+  settle_bands(edit layout)
+}
+
+fn Search.take_gains(self, edit layout: Layout, found: [Beam]) {
+  claim differ_only_in_bands(layout, old layout)
+
+  var best = @merit(:most_served, layout.beams)
+  for trade in @trades(layout.beams, found) {
+    // Nothing is gained unless a beam that was left out gets a band.
+    if trade.all(at => layout.beams[at].band is not none) { continue }
 
     // Only the bands are taken, so the claim doesn't depend on what the search does.
-    best = merit
-    for at in 0..layout.beams.size { layout.beams[at].band = found[at].band }
+    var trial = layout
+    for at in trade { trial.beams[at].band = found[at].band }
+    merit = @merit(:most_served, trial.beams)
+    if merit > best { (layout, best) = (trial, merit) }
   }
+}
+
+// Groups the beams whose bands differ into trades, each of which can be made without the others and
+// cause no clash. A beam is in the same trade as any neighbor whose band it takes.
+fn Search.trades(self, before: [Beam], after: [Beam]) -> List<List<Size>> {
+  changed = positions_where(before.size, at => before[at].band != after[at].band)
+  var groups = UnionFind()
+  for at in changed {
+    band = after[at].band else continue
+    for near in @neighbors[at] {
+      if before[near].band == some(band) { _ = groups.union(at, near) }
+    }
+  }
+
+  group_of = groups.labels(before.size)
+  changed.group_by(at => group_of[at]).values()
 }
 
 fn count_with_band(beams: [Beam]) -> Int { beams.count(beam => beam.band is not none) }
