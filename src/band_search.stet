@@ -5,7 +5,7 @@ import random
 import ./bands { differ_only_in_bands, settle_bands }
 import ./coverage { Coverage }
 import ./layout { Band, Beam, Layout }
-import ./towns { Town }
+import ./towns { Town, max_mbps }
 
 // The search runs after each key, so it's limited to about this many visits to a beam or a link for
 // each goal. Counting work and not time, with a fixed seed, gives every machine the same answer.
@@ -18,7 +18,8 @@ const seed = 1
 type Goal = most_beams | most_demand_in_reach | most_served
 
 type Search {
-  towns: [Town],
+  // These stand in for the towns. See `pool_towns`.
+  pools: List<Town>,
   coverage: Coverage,
   band_count: Int,
   neighbors: List<List<Size>>,
@@ -88,19 +89,34 @@ fn positions_where(count: Size, is_wanted: fn(Size) -> Bool) -> List<Size> {
 }
 
 fn Search.new(towns: [Town], layout: Layout) -> Search {
-  from towns
-
   count = layout.beams.size
+  pools = pool_towns(towns, layout.beams)
   Search {
-    towns,
-    coverage: Coverage(towns, layout.beams),
+    pools,
+    coverage: Coverage(pools, layout.beams),
     band_count: layout.band_count,
     neighbors: List.filled_by(
       count,
       at => positions_where(count, other => layout.are_neighbors(at, other)),
     ),
-    lone_loads: layout.beams.map(beam => lone_load(beam, towns)),
+    lone_loads: layout.beams.map(beam => lone_load(beam, pools)),
   }
+}
+
+// Towns that are under the same beams can be served as one, which makes each flow much quicker.
+fn pool_towns(towns: [Town], beams: [Beam]) -> List<Town> {
+  var pools = List<Town>(), pool_under = Map<List<Size>, Size>()
+  for town in towns {
+    over = positions_where(beams.size, at => beams[at].spot.covers(town.place))
+    if pool_under.get(over) is some(at) and pools[at].demand + town.demand <= max_mbps {
+      pools[at].demand += town.demand
+    } else {
+      pool_under[over] = pools.size
+      pools.push(town)
+    }
+  }
+
+  pools
 }
 
 fn lone_load(beam: Beam, towns: [Town]) -> Int {
@@ -113,7 +129,7 @@ fn Search.merit(self, goal: Goal, beams: [Beam]) -> (Int, Int) {
   score = match goal {
     :most_beams => working
     :most_demand_in_reach => @demand_in_reach(beams)
-    :most_served => @coverage.max_flow(@towns, beams).total
+    :most_served => @coverage.max_flow(@pools, beams).total
   }
 
   (score, working)

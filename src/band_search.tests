@@ -76,6 +76,21 @@ test "bands change only for the better in each part of the map" (seed: u64) {
   }
 }
 
+test "the search measures what a plan would serve" (
+  drawn_towns: List<SmallTown>,
+  drawn_beams: List<SmallBeam>,
+) {
+  (towns, beams) = (towns_from(drawn_towns), beams_from(drawn_beams))
+  expect Search(towns, layout_of(beams, 2)).merit(:most_served, beams).0
+    == divide_demand(towns, beams).served.sum()
+}
+
+test "towns under the same beams may want more together than any one town can" {
+  beams = List.filled(3, beam(0, 0, 5, max_mbps, band: 0))
+  search = Search([town(0, 0, max_mbps), town(1, 0, max_mbps), town(2, 0, 1)], layout_of(beams, 1))
+  expect search.merit(:most_served, beams).0 == 2 * max_mbps + 1
+}
+
 // Tries every way to give bands to the beams from `next` on, which have none.
 fn most_possible(towns: [Town], take layout: Layout, next: Size) -> Int {
   if next == layout.beams.size { return divide_demand(towns, layout.beams).served.sum() }
