@@ -57,12 +57,12 @@ test "every edit looks for better bands, and undo brings back the old ones" {
   expect app.plan == opened(two_towns, poor_layout()).plan
 }
 
-// Opens 200 pairs of beams that are far apart. Each pair are rivals for the only band, which the
+// Opens pairs of beams that are far apart. Each pair are rivals for the only band, which the
 // one that carries more has. If they're joined, an idle beam over them all is every beam's
 // neighbor.
-fn opened_pairs(seed: u64, are_joined: Bool) -> App {
+fn opened_pairs(count: Size, seed: u64, are_joined: Bool) -> App {
   var rng = random.new(seed), towns = List<Town>(), beams = List<Beam>()
-  for pair in 0..200 {
+  for pair in 0..count {
     (x, y, demand) = (pair % 20 * 300, pair / 20 * 300, 500 + rng.below(500))
     towns += [town(x, y, demand), town(x + 50, y, demand - 1 - rng.below(400))]
     beams += [beam(x, y, 30, 1000), beam(x + 50, y, 30, 1000)]
@@ -73,11 +73,18 @@ fn opened_pairs(seed: u64, are_joined: Bool) -> App {
 }
 
 test "an edit in one corner of a large map doesn't cut off towns in the others" {
-  var app = opened_pairs(each(1, 2, 3), each(false, true))
+  var app = opened_pairs(200, each(1, 2, 3), each(false, true))
   before = app.plan.service.served
   app.typed = "0"
   app.enter_setting(:capacity)
   expect app.plan.service.served[2..] == before[2..]
+}
+
+test "a beam that can carry nothing gives up its band, even on a large map" {
+  var app = opened_pairs(500, 1, false)
+  app.typed = "0"
+  app.enter_setting(:capacity)
+  expect app.bands()[..2] == [none, some(0)]
 }
 
 test "a setting that's entered unchanged isn't an edit" {
