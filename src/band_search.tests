@@ -76,6 +76,27 @@ test "bands change only for the better in each part of the map" (seed: u64) {
   }
 }
 
+// All the beams on an island are neighbors, and each has a town to itself. So the best choice is
+// known, however large the map: the bands go to the beams that can carry most.
+test "it finds the best bands for any number of simple islands" (seed: u64) {
+  var rng = random.new(seed), towns = List<Town>(), beams = List<Beam>(), most = 0
+  band_count = 1 + rng.below(3)
+  for island in 0..1 + rng.below(300) {
+    var loads = List<Int>()
+    for place in 0..2 + rng.below(4) {
+      (x, y) = (island % 20 * 200 + place * 10, island / 20 * 200)
+      (demand, capacity) = (rng.below(900), rng.below(900))
+      towns.push(town(x, y, demand))
+      beams.push(beam(x, y, 1, capacity))
+      loads.push(min(demand, capacity))
+    }
+
+    most += loads.sorted().last_items(band_count).sum()
+  }
+
+  expect searched(towns, layout_of(beams, band_count, 50)).service.served.sum() == most
+}
+
 test "the search measures what a plan would serve" (
   drawn_towns: List<SmallTown>,
   drawn_beams: List<SmallBeam>,
