@@ -41,6 +41,8 @@ pub fn improve_bands(towns: [Town], edit layout: Layout) {
     search.take_gains(edit layout, search.anneal(goal, layout.beams))
   }
 
+  search.take_gains(edit layout, search.sweep(layout.beams))
+
   // Taking one trade without another may have left a band free.
   settle_bands(edit layout)
 }
@@ -178,14 +180,36 @@ fn Search.anneal(self, goal: Goal, start: [Beam]) -> List<Beam> {
   best
 }
 
-// Gives a beam a band at its neighbors' expense. They move to another if they can, and the band
-// that they lost may then be free for beams beyond them.
-fn Search.seize_band(self, edit beams: List<Beam>, chosen: Size, band: Band) {
+// On a large map the random walk is too short to get round every beam. So this gives each one
+// that's left out a turn to take a band from neighbors that could carry less between them.
+fn Search.sweep(self, start: [Beam]) -> List<Beam> {
+  var beams = copy start
+  for at in 0..beams.size {
+    if beams[at].band is not none { continue }
+    var costs = List.filled(@band_count, 0)
+    for near in @neighbors[at] {
+      if beams[near].band is some(band) { costs[band] += @lone_loads[near] }
+    }
+
+    cheapest = costs.find_min_by(cost => cost) else panic("there's always a band")
+    if costs[cheapest] < @lone_loads[at] { _ = @evict_for(edit beams, at, cheapest) }
+  }
+
+  beams
+}
+
+// Gives a beam a band, and returns the neighbors that lost it.
+fn Search.evict_for(self, edit beams: List<Beam>, chosen: Size, band: Band) -> List<Size> {
   evicted = @neighbors[chosen].filter(near => beams[near].band == some(band))
   for at in evicted { beams[at].band = none }
   beams[chosen].band = band
+  evicted
+}
 
-  for at in evicted {
+// Gives a beam a band at its neighbors' expense. They move to another if they can, and the band
+// that they lost may then be free for beams beyond them.
+fn Search.seize_band(self, edit beams: List<Beam>, chosen: Size, band: Band) {
+  for at in @evict_for(edit beams, chosen, band) {
     for other_band in 0..@band_count { @offer_band(edit beams, at, other_band) }
     for beyond in @neighbors[at] { @offer_band(edit beams, beyond, band) }
   }
