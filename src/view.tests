@@ -168,6 +168,16 @@ test "the list of towns shows how each is divided" {
   expect screen_after(each("tt", "tx\x1b[B\x1b")) == screen_after("")
 }
 
+test "the list names every beam that serves a town" {
+  var app = App([town(0, 0, 4000)], "")
+  expect press(edit app, "nnnnt").contains("1A:1,000 2B:1,000 3C:1,000 4D:1,000")
+}
+
+test "the largest load and capacity are shown in full" {
+  var app = App([town(0, 0, 987_654_321)], "")
+  expect press(edit app, "nc1000000000\r", (200, 24)).contains("987,654,321 1,000,000,000")
+}
+
 test "a beam can be put on any town from the list" {
   expect screen_after("t\x1b[B\x1b[Bw")
     .contains("Beam 4 at (500, 200), radius 80 km: band A, 25 Mbps")
