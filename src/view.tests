@@ -1,9 +1,10 @@
 // A Session runs the view with no terminal.
 import system { FakeDisk }
 import ./beam_list { format_beam_list }
+import ./layout { band_name }
 import ./plan { Plan }
 import ./samples { beam, layout_of, town }
-import ./towns { Town }
+import ./towns { Mbps, Town }
 
 with Fs, Disk = FakeDisk.new()
 
@@ -176,6 +177,30 @@ test "the list names every beam that serves a town" {
 test "the largest load and capacity are shown in full" {
   var app = App([town(0, 0, 987_654_321)], "")
   expect press(edit app, "nc1000000000\r", (200, 24)).contains("987,654,321 1,000,000,000")
+}
+
+test "a beam's figures and a town's shares can be read in full on a small screen" (
+  demand: Mbps,
+  capacities: List<Mbps>,
+  first_number: u32,
+) {
+  var layout = layout_of(capacities.first_items(26).map(mbps => beam(0, 0, 5, mbps)), 26)
+  for edit one in layout.beams { one.number += first_number }
+  towns: List<Town> = [town(0, 0, demand)]
+  var app = App(towns, format_beam_list(Plan(Frozen.of(towns), layout)))
+  plan = app.plan
+
+  for at, one in plan.layout.beams {
+    row = "{one.number} {band_name(at)} {plan.service.loads[at].with_commas()} "
+      + one.capacity.with_commas()
+    expect press(edit app, "").words().list().join(" ").contains(row)
+    app.select_next(1)
+  }
+
+  list = press(edit app, "t")
+  for share in plan.service.shares {
+    expect list.contains(" {plan.layout.beams[share.beam].tag()}:{share.mbps.with_commas()} ")
+  }
 }
 
 test "a beam can be put on any town from the list" {
