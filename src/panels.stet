@@ -11,9 +11,11 @@ pub const alarm = Style { color: :red, bold: true }
 // More than this would push the separation off a narrow screen.
 const max_bands_listed = 8
 
+const band_width = 4
+
 const beam_columns = [
   ui.TableColumn { title: "#", width: :fit, align: :right },
-  ui.TableColumn { title: "Band", width: :fixed(4) },
+  ui.TableColumn { title: "Band", width: :fixed(band_width) },
   ui.TableColumn { title: "Load", align: :right },
   ui.TableColumn { title: "Capacity", align: :right },
 ]
@@ -48,6 +50,14 @@ fn band_key(count: BandCount) {
     ui.label("Bands ")
     for band in 0..count { ui.label(band_name(band), style: band_badge(band)) }
   })
+}
+
+// The columns that the table needs, to show every figure in full. No load is wider than a capacity.
+pub fn beam_table_width(plan: Plan) -> Size {
+  number = plan.layout.beams.map(beam => beam.number).max() else 0
+  capacity = plan.layout.beams.map(beam => beam.capacity).max() else 0
+  borders_gaps_and_scroll_bar = 6
+  "{number}".size + band_width + 2 * capacity.with_commas().size + borders_gaps_and_scroll_bar
 }
 
 pub fn beam_table(plan: Plan, selected: Size) {

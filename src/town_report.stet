@@ -25,11 +25,15 @@ pub fn town_report(edit app: App) {
       app.report_row,
       (row, column) => cell(plan.value, order[row], column),
     )
+
+    // A row has room for only a few beams.
+    chosen = order[app.report_row]
+    if plan.service.served[chosen] > 0 { ui.text("From beams {sources(plan.value, chosen)}") }
     ui.label("arrows choose  n/w add a narrow or wide beam here  Esc close", style: panels.muted)
 
     for (key, width) in [('n', Width.narrow), ('w', Width.wide)] {
       if ui.is_pressed(:char(key)) {
-        app.add_beam(width, order[app.report_row])
+        app.add_beam(width, chosen)
         app.close_dialog()
       }
     }

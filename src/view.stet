@@ -9,7 +9,7 @@ import ./panels
 import ./town_report { town_report }
 import ./viewport { Viewport }
 
-const sidebar_width = 32
+const min_sidebar_width = 32
 const key_hints = "n/w add  arrows move  +/- size  Tab next  t towns  s save  q quit  ? more"
 
 // This runs again after every key, so change the state only inside a handler. `path` is where the
@@ -23,6 +23,7 @@ pub fn show(edit app: App, path: Path) {
   panels.summary(app.plan.value)
   ui.row(height: :fill, () => {
     map_panel(app)
+    sidebar_width = max(min_sidebar_width, panels.beam_table_width(app.plan.value))
     ui.column(width: :fixed(sidebar_width), () => {
       panels.beam_table(app.plan.value, app.selected)
       panels.short_table(app.plan.value)
