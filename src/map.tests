@@ -54,3 +54,8 @@ test "names may have wide letters and accents" {
   name = each("東京", "Ma\u{301}laga")
   expect drawn([town(0, 0, 1, name)], []).contains("○{name}")
 }
+
+test "a name with a tab in it doesn't rub out another town" {
+  map = drawn([town(0, 0, 9, "Ashford\tN"), town(200, 0, 1, "Elm"), town(500, 0, 1, "Oak")], [])
+  expect map.count("○") == 3
+}
