@@ -59,3 +59,25 @@ test "a name with a tab in it doesn't rub out another town" {
   map = drawn([town(0, 0, 9, "Ashford\tN"), town(200, 0, 1, "Elm"), town(500, 0, 1, "Oak")], [])
   expect map.count("○") == 3
 }
+
+table Letter | text: Str {
+  plain      | "a"
+  word       | "Ashford"
+  space      | " "
+  tab        | "\t"
+  line_break | "\r\n"
+  escape     | "\x1b"
+  wide       | "東"
+  accent     | "\u{301}"
+  joiner     | "\u{200d}"
+  direction  | "\u{202e}"
+  emoji      | "👩"
+  flag_half  | "🇪"
+}
+
+test "no name hides a town's mark" (letters: List<Letter>, x: u8) {
+  name = letters.first_items(6).map(letter => letter.text).join("")
+  towns = [town(x, 0, 9, name), town(0, 0, 1), town(128, 0, 1), town(255, 0, 1)]
+  unnamed = towns.map(one => Town { ..one, name: "" })
+  expect drawn(towns, []).count("○") == drawn(unnamed, []).count("○")
+}
