@@ -164,12 +164,15 @@ fn Picture.label_town(edit self, edit frame: Frame, plan: Plan, at: Size) -> Siz
   town = plan.towns.value[at]
   (mark, row) = @viewport.cell_at(town.place)
   if @index_of(mark, row) is none { return 0 }
-  width = display_width(town.name)
+
+  // A tab's width depends on where it falls, and a name is written a letter at a time.
+  name = town.name.replace("\t", " ")
+  width = display_width(name)
   for (column, beyond) in [(mark + 1, mark + 1 + width), (mark - width, mark - width - 1)] {
     // A name with a mark at each end could belong to either.
     if @index_of(beyond, row) is some(next) and @cells[next].supply is not none { continue }
     if not @reserve(column, row, width) { continue }
-    @write_name(edit frame, column, row, town.name)
+    @write_name(edit frame, column, row, name)
     return width
   }
 
