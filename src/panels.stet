@@ -100,7 +100,10 @@ pub fn short_table(plan: Plan) {
       match column {
         0 => ui.label(plan.towns.value[town].name)
         1 => ui.label(plan.service.unserved[town].with_commas(), align: :right)
-        else => ui.label(plan.cause_of_shortfall(town)?.text else "", style: muted)
+        else => {
+          cause = plan.cause_of_shortfall(town) else panic("only short towns are listed")
+          ui.label(cause.text, style: muted)
+        }
       }
     })
   })
