@@ -54,6 +54,7 @@ pub fn App.new(take town_list: List<Town>, beam_list: Str) -> App {
   claim if parse_beam_list(beam_list) returns listed {
     as_listed = Plan(Frozen.of(town_list), listed)
     succeeds
+      and result.plan.towns == as_listed.towns
       and differ_only_in_bands(result.plan.layout, listed)
       and if format_beam_list(as_listed) == beam_list { result.plan.value == as_listed }
   }

@@ -10,7 +10,11 @@ pub fn read_beam_list(path: Path) -> Text {
 
 // Returns whether it worked. If it didn't, the screen says why.
 pub fn save(edit app: App, path: Path) -> Bool {
-  claim before io.save(_, contents) { contents == format_beam_list((old app).plan.value) }
+  claim io.save.calls.size == 1
+  claim before io.save(written, contents) {
+    written == path and contents == format_beam_list((old app).plan.value)
+  }
+
   claim result == io.save returned _
   claim app.plan == (old app).plan
   claim never uses files except [io.save]
