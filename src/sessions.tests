@@ -30,6 +30,7 @@ table Action   | keys: Str {
   cut_capacity | "c300\r"
   two_bands    | "b2\r"
   no_gap       | "g0\r"
+  widest_gap   | "g20000\r"
   undo         | "u"
   redo         | "r"
 }
@@ -70,6 +71,7 @@ fn Model.apply(edit self, action: Action, neediest: Town) {
     :cut_capacity => if count > 0 { next.beams[at].capacity = 300 }
     :two_bands => next.band_count = 2
     :no_gap => next.separation = 0
+    :widest_gap => next.separation = 20_000
     :select_next => {
       if count > 0 { @now.selected = (at + 1) % count }
       return

@@ -174,6 +174,13 @@ test "the list names every beam that serves a town" {
   expect press(edit app, "nnnnt").contains("1A:1,000 2B:1,000 3C:1,000 4D:1,000")
 }
 
+test "the shares under the list are the chosen town's" {
+  down = "\x1b[B"
+  expect screen_after("t").contains("From beams 1A:1,000")
+  expect screen_after("t{down.repeat(3)}").contains("From beams 3A:60")
+  expect screen_after("c1300\rt{down.repeat(2)}").contains("From beams 1A:1,300")
+}
+
 test "the largest load and capacity are shown in full" {
   var app = App([town(0, 0, 987_654_321)], "")
   expect press(edit app, "nc1000000000\r", (200, 24)).contains("987,654,321 1,000,000,000")
