@@ -4,6 +4,8 @@
 - **Is the separation measured between edges or between centers?** The spec doesn't say. It's measured between edges. That's the stricter reading, so a plan keeps the rule either way, and it's what makes a wide beam cost more than a narrow one.
 - **Does a beam's capacity depend on its size?** Here it doesn't. The planner sets each beam's capacity, and resizing leaves it alone.
 - **Is a flat map enough?** Places are whole kilometers east and north of any origin, so latitudes and longitudes have to be projected first.
+- **Should unsaved work survive closing the terminal?** It doesn't. The list is printed to the terminal that has just gone, as when an SSH connection drops. Keeping it would take a recovery file beside the beam list, and today only saving writes a file.
+- **Should a save notice that someone else changed the file?** It doesn't, so if two planners have one list open, the last to save wins, with no warning. It could compare the file with what it last read, and ask.
 
 ## Rules that always hold
 1. Beams closer than the chosen separation never share a band.
@@ -22,7 +24,8 @@
 - Beams keep their bands through an edit, unless they clash, or other bands meet more demand, or as much with fewer beams left out. Each trade of bands among neighbors has to gain by itself, so a gain in one place never brings an unrelated loss in another. When a beam is moved or resized into a clash, it's the first to give way.
 - The division meets the most demand in total, and doesn't try to spread a shortfall evenly.
 - Towns that are equally short are listed in the order of their file.
-- A beam list may be edited by hand, with bands and loads left blank. Loads are always worked out again, and bands that clash are replaced. The plan shows as unsaved whenever a save would change the file, except that a missing or blank file counts as a new plan.
+- A beam list may be edited by hand, with bands and loads left blank. Loads are always worked out again, and bands that clash are replaced. The plan shows as unsaved whenever a save would change the file from how it was last read or saved, except that a missing or blank file counts as a new plan.
 - A beam list with other columns, or a town file with no towns or a bad row, is refused with exit code 1.
 - Only saving writes the file, and it replaces whatever is there, even if someone else has changed it.
 - `q` asks about unsaved changes. Ctrl-C and signals don't, and print the unsaved list to standard output. A signal drops any edit that's still being worked out, and the keys behind it.
+- On a narrow terminal, the top line cuts off very large totals with `…`. The table of beams widens to fit its figures, and the map gives up the room.

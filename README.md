@@ -36,7 +36,7 @@ A town is `●` if it's fully served, `◐` if partly, and `○` if not at all. 
     stet build
     tmp/main examples/towns.csv examples/beams.csv
 
-The second file is the beam list, which `s` saves. Name one that doesn't exist to start with no beams. The program is best in a color terminal of at least 80 by 24.
+The second file is the beam list, which `s` saves. Name one that doesn't exist to start with no beams. Closing the terminal loses whatever isn't saved. The program is best in a color terminal of at least 80 by 24.
 
 | Key | What it does |
 |-|-|
@@ -47,7 +47,7 @@ The second file is the beam list, which `s` saves. Name one that doesn't exist t
 | `c` `x` | Set its capacity, or remove it |
 | `b` `g` | Set the number of bands, or the separation between edges that sharing a band needs |
 | `z` `Z` | Zoom in or out. Steps shrink as you zoom in, down to 1 km |
-| `t` | List every town with the beams that serve it. There, `n` and `w` add a beam over the chosen town |
+| `t` | List every town with the beams that serve it, in full for the chosen one. There, `n` and `w` add a beam over the chosen town |
 | `u` `r` | Undo or redo |
 | `s` `q` `?` | Save, quit or show the keys |
 
@@ -84,12 +84,12 @@ These are proved of the steps between plans:
 - Apart from that search, making a plan takes a beam's band away only if it clashes or no longer exists.
 - A new beam gets the lowest number that's free.
 - A list that's just what saving its plan would write is opened with no search for other bands.
-- Only the function that saves writes a file. It writes the current plan's list, and reports success only if the write succeeded.
+- Only the function that saves writes a file. It writes the current plan's list to the file that it's given, and reports success only if the write succeeded.
 
 These are only tested:
-- That every edit looks for better bands, that the search changes them only for the better, and that a beam that's moved into a clash gives way (src/app.tests, src/band_search.tests).
-- How good the search is. It's of limited length, and may miss the best choice. It matches an exhaustive search on 100 maps of 8 beams.
-- What each key asks for, undo, and the text of the screen and the files. The proofs stop at the plan, and don't look at how it's drawn, written or read. After generated keys, the table of beams, the saved list and a plain model have to agree, and the list has to open as the same plan (src/sessions.tests).
+- That every edit looks for better bands, that the search changes them only for the better in each part of the map, and that a beam that's moved into a clash gives way (src/app.tests, src/band_search.tests).
+- How good the search is. It's of limited length, and may miss the best choice. It matches an exhaustive search on 100 maps of 8 beams, and finds the best bands on large maps that are made of small, separate groups of rivals.
+- What each key asks for, undo, and the text of the screen and the files. The proofs stop at the plan, and don't look at how it's drawn, written or read. After generated keys, the table of beams, the saved list and a plain model have to agree, the list has to open as the same plan, and the plan has to show as unsaved just when quitting would lose something (src/sessions.tests).
 - That a save survives disk faults and power cuts, and that a signal prints the unsaved list even while edits are waiting (src/saving.tests, test/large_plan.py).
 
-An edit took about 15 ms with 2,000 towns and 100 beams, and about a second with 100,000 towns and 2,000 beams (test/large_plan.py).
+An edit took about 20 ms with 2,000 towns and 100 beams, and about a second with 100,000 towns and 2,000 beams (test/large_plan.py). Time and memory grow with the number of beams over each town: 2,000 beams that each covered all of 20,000 towns took 4 s and 2.6 GB.
