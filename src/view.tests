@@ -186,6 +186,20 @@ test "the largest load and capacity are shown in full" {
   expect press(edit app, "nc1000000000\r", (200, 24)).contains("987,654,321 1,000,000,000")
 }
 
+test "the figures still fit once the beam with the longest number is removed" {
+  var layout = layout_of(List.filled(2, beam(0, 0, 5, 1_000_000_000)), 2)
+  layout.beams[0].number = 1000
+  var app = App(villages, format_beam_list(Plan(Frozen.of(villages), layout)))
+  var session = ui.Session.new((80, 24))
+  for keys in ["", "x"] {
+    session.send_keys(keys, uses_alt: false)
+    screen = session
+      .render((edit provider) => with ui.View = edit provider { show(edit app, "beams.csv") })
+      .text()
+    expect screen.contains(" 1,000,000,000")
+  }
+}
+
 test "a beam's figures and a town's shares can be read in full on a small screen" (
   demand: Mbps,
   capacities: List<Mbps>,
