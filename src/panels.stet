@@ -13,13 +13,6 @@ const max_bands_listed = 8
 
 const band_width = 4
 
-const beam_columns = [
-  ui.TableColumn { title: "#", width: :fit, align: :right },
-  ui.TableColumn { title: "Band", width: :fixed(band_width) },
-  ui.TableColumn { title: "Load", align: :right },
-  ui.TableColumn { title: "Capacity", align: :right },
-]
-
 const short_columns = [
   ui.TableColumn { title: "Town" },
   ui.TableColumn { title: "Mbps", width: :fit, align: :right },
@@ -52,39 +45,43 @@ fn band_key(count: BandCount) {
   })
 }
 
+fn number_width(plan: Plan) -> Size {
+  highest = plan.layout.beams.map(beam => beam.number).max() else 0
+  "{highest}".size
+}
+
 // The columns that the table needs, to show every figure in full. No load is wider than a capacity.
 pub fn beam_table_width(plan: Plan) -> Size {
-  number = plan.layout.beams.map(beam => beam.number).max() else 0
   capacity = plan.layout.beams.map(beam => beam.capacity).max() else 0
   borders_gaps_and_scroll_bar = 6
-  "{number}".size + band_width + 2 * capacity.with_commas().size + borders_gaps_and_scroll_bar
+  number_width(plan) + band_width + 2 * capacity.with_commas().size + borders_gaps_and_scroll_bar
 }
 
 pub fn beam_table(plan: Plan, selected: Size) {
   beams = plan.layout.beams
   left_out = beams.count(beam => beam.band is none)
   title = if left_out == 0 { "Beams" } else { "Beams: {left_out} without a band" }
+  columns = [
+    ui.TableColumn { title: "#", width: :fixed(number_width(plan)), align: :right },
+    ui.TableColumn { title: "Band", width: :fixed(band_width) },
+    ui.TableColumn { title: "Load", align: :right },
+    ui.TableColumn { title: "Capacity", align: :right },
+  ]
+
   ui.panel(title, height: :fill, () => {
-    _ = ui.table_list(
-      "beams",
-      beam_columns,
-      beams.size,
-      selected,
-      takes_focus: false,
-      (row, column) => {
-        beam = beams[row]
-        match column {
-          0 => ui.label("{beam.number}", align: :right)
-          1 => if beam.band is some(band) {
-            ui.label(" {band_name(band)} ", style: band_badge(band))
-          } else {
-            ui.label("none", style: alarm)
-          }
-          2 => ui.label(plan.service.loads[row].with_commas(), align: :right)
-          else => ui.label(beam.capacity.with_commas(), align: :right)
+    _ = ui.table_list("beams", columns, beams.size, selected, takes_focus: false, (row, column) => {
+      beam = beams[row]
+      match column {
+        0 => ui.label("{beam.number}", align: :right)
+        1 => if beam.band is some(band) {
+          ui.label(" {band_name(band)} ", style: band_badge(band))
+        } else {
+          ui.label("none", style: alarm)
         }
-      },
-    )
+        2 => ui.label(plan.service.loads[row].with_commas(), align: :right)
+        else => ui.label(beam.capacity.with_commas(), align: :right)
+      }
+    })
   })
 }
 
