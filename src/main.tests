@@ -1,6 +1,7 @@
 // These tests run the real main on a fake terminal. Time is simulated, so waiting takes no time.
 import sockets { FakeSignals }
 import system { FakeDisk, FakeEnv, FakeLog, FakeStdin, FakeStdout }
+import tasks
 import unix { FakeTerminal }
 
 const town_header = "name,x_km,y_km,demand_mbps\n"
@@ -134,4 +135,30 @@ test "a failed save is reported, keeps the old list and doesn't quit" {
   Stdin.after(2s, "\x03")
   expect run_with_keys("wqs") == 130
   expect Stdout.out.contains("Not saved") and Fs.files["beams.csv"] == "{list_header}{one_beam}"
+}
+
+const list_over_ash = "{list_header}1,0,0,10,1000,A,700,4,50\n"
+const added_row = "2,200,0,10,500,,,4,50\n"
+
+// Starts with Ash as the only town. Between the two runs of keys, someone adds a row to the list.
+fn run_with_outside_edit(earlier_keys: Str, later_keys: Str) -> u8 {
+  Fs.files["towns.csv"] = "{town_header}Ash,0,0,700\n".into_bytes()
+  Fs.files["beams.csv"] = copy list_over_ash.bytes
+  Stdin.after(3s, later_keys)
+  (exit_code, _) = tasks.all(
+    () => run_with_keys(earlier_keys),
+    () => {
+      _ = tasks.sleep(2s)
+      Fs.files["beams.csv"].extend(added_row)
+    },
+  )
+
+  exit_code
+}
+
+test "a save keeps a beam that was added to the list from outside" {
+  Stdin.after(4s, "\x03")
+  exit_code = run_with_outside_edit("c500\r", each("s", "qs"))
+  expect Fs.files["beams.csv"] == list_over_ash + added_row
+  expect exit_code == 130 and Stdout.out.contains("changed outside the program")
 }
