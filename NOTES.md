@@ -5,7 +5,6 @@
 - **Does a beam's capacity depend on its size?** Here it doesn't. The planner sets each beam's capacity, and resizing leaves it alone.
 - **Is a flat map enough?** Places are whole kilometers east and north of any origin, so latitudes and longitudes have to be projected first.
 - **Should unsaved work survive closing the terminal?** It doesn't. The list is printed to the terminal that has just gone, as when an SSH connection drops. Keeping it would take a recovery file beside the beam list, and today only saving writes a file.
-- **Should a save notice that someone else changed the file?** It doesn't, so if two planners have one list open, the last to save wins, with no warning. It could compare the file with what it last read, and ask.
 
 ## Rules that always hold
 1. Beams closer than the chosen separation never share a band.
@@ -14,7 +13,8 @@
 4. No beam carries more than its capacity.
 5. Served and unserved demand add up exactly to each town's total.
 6. With the bands as they are, no other way to divide the towns meets more demand.
-7. The saved list has the bands and loads that were on the screen, and opens as the same plan.
+7. Only saving writes a file. The saved list has the bands and loads that were on the screen, and opens as the same plan.
+8. A save never replaces text that the program neither read nor wrote, unless the planner has just said to overwrite it.
 
 ## Other rules
 - A town on a spot's edge is covered. Edges that are exactly the separation apart may share a band, but spots that touch never do, even with a separation of 0.
@@ -26,6 +26,8 @@
 - Towns that are equally short are listed in the order of their file.
 - A beam list may be edited by hand, with bands and loads left blank. Loads are always worked out again, and bands that clash are replaced. The plan shows as unsaved whenever a save would change the file from how it was last read or saved, except that a missing or blank file counts as a new plan.
 - A beam list with other columns, or a town file with no towns or a bad row, is refused with exit code 1.
-- Only saving writes the file, and it replaces whatever is there, even if someone else has changed it.
+- What a failed save may have left in the file, the old list or the new one, is no outside change. But someone else's text that `o` failed to replace still is one.
+- The box about an outside change takes only `o` and Esc, and Ctrl-C and signals act as they do elsewhere. If it came from quitting, `o` quits once the save has worked, and Esc goes back to the map. If `o` fails, the box stays open.
+- The plan counts as unsaved from when that box opens, or a save fails, until a save succeeds.
 - `q` asks about unsaved changes. Ctrl-C and signals don't, and print the unsaved list to standard output. A signal drops any edit that's still being worked out, and the keys behind it.
 - On a narrow terminal, the top line cuts off very large totals with `…`. The table of beams widens to fit its figures, and the map gives up the room.

@@ -65,6 +65,8 @@ The beam list has each beam's band, which is a letter or `none`, and its load. E
     1,0,0,60,1000,A,1000,4,200
     2,480,120,60,1000,A,950,4,200
 
+A save first looks at what the file holds. It goes ahead if the file is missing or blank, or has just the text that the program last read or wrote there, or is about to write. Dates don't count. Otherwise, or if the file can't be read as text, it writes nothing, and a box says that the list was changed outside the program. There, `o` overwrites it with the plan on the screen, and Esc goes back, so that the next save looks again. Nothing is merged or reloaded. A change that's made in the instant between the look and the write may be missed, and lost.
+
 ## What's proved
 
 These hold for every plan that the program can make (src/plan.stet). "Inside a spot" and "far enough apart" have definitions of their own (src/geometry_rules.stet), which the code is proved to match exactly.
@@ -84,12 +86,17 @@ These are proved of the steps between plans:
 - Apart from that search, making a plan takes a beam's band away only if it clashes or no longer exists.
 - A new beam gets the lowest number that's free.
 - A list that's just what saving its plan would write is opened with no search for other bands.
-- Only the function that saves writes a file. It writes the current plan's list to the file that it's given, and reports success only if the write succeeded.
+
+These are proved of saving (src/saving.stet, src/main.stet):
+- Only one function writes a file. It writes the current plan's list to the file that it's given, and reports success only if the write succeeded.
+- A save reads that file first. It writes just when it finds the file missing or blank, or holding the list that it's about to write, or a text that the program remembers as its own. Otherwise it opens the box. The only other way to write is by `o` in that box.
+- Opening a list, or saving one, makes that the only text that's remembered. A failed save adds the list that it tried to write, and opening the box adds nothing. That no other key changes what's remembered is only tested.
 
 These are only tested:
 - That every edit looks for better bands, that the search changes them only for the better in each part of the map, and that a beam that's moved into a clash gives way (src/app.tests, src/band_search.tests).
 - How good the search is. It's of limited length, and may miss the best choice. It matches an exhaustive search on 100 maps of 8 beams, and finds the best bands on large maps that are made of small, separate groups of rivals.
 - What each key asks for, undo, and the text of the screen and the files. The proofs stop at the plan, and don't look at how it's drawn, written or read. After generated keys, the table of beams, the saved list and a plain model have to agree, the list has to open as the same plan, and the plan has to show as unsaved just when quitting would lose something (src/sessions.tests).
+- What the box shows and what its keys do. With generated keys, outside changes and disk faults, the file and the screen have to agree with a plain model (src/outside_changes.tests).
 - That a save survives disk faults and power cuts, and that a signal prints the unsaved list even while edits are waiting (src/saving.tests, test/large_plan.py).
 
 An edit took about 20 ms with 2,000 towns and 100 beams, and about a second with 100,000 towns and 2,000 beams (test/large_plan.py). Time and memory grow with the number of beams over each town: 2,000 beams that each covered all of 20,000 towns took 4 s and 2.6 GB.

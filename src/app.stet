@@ -23,7 +23,7 @@ pub table Width | radius_in_steps: Int {
   wide          | 8
 }
 
-pub type Dialog = setting(Setting) | towns | help | quit
+pub type Dialog = setting(Setting) | towns | help | quit | overwrite(then_quits: Bool)
 
 // The whole App is copied for each key, so its large parts are Frozen.
 pub type App {
@@ -39,8 +39,11 @@ pub type App {
   pub report_row: Size = 0,
   // Why the last key didn't work.
   pub warning: Text? = none,
-  // What the file holds. After a failed save, it could be either the old list or the new one.
+  // The list that the file holds, or none once a failed save or an outside change has put that in
+  // doubt.
   saved_list: Frozen<Text>?,
+  // The text that was last opened or saved, and the lists that failed saves may have left since.
+  pub readonly own_texts: List<Frozen<Text>>,
   past: List<Frozen<Snapshot>> = [],
   undone: List<Frozen<Snapshot>> = [],
 }
@@ -59,6 +62,8 @@ pub fn App.new(take town_list: List<Town>, beam_list: Str) -> App {
       and if format_beam_list(as_listed) == beam_list { result.plan.value == as_listed }
   }
 
+  claim if succeeds { result.own_texts is [only] and only.value == beam_list }
+
   towns = Frozen.of(town_list)
   var layout = parse_beam_list(beam_list)
   if format_beam_list(Plan(towns, layout)) != beam_list { improve_bands(towns.value, edit layout) }
@@ -66,6 +71,7 @@ pub fn App.new(take town_list: List<Town>, beam_list: Str) -> App {
     plan: Frozen.of(Plan(towns, layout)),
     region: Region.around(towns.value),
     saved_list: Frozen.of(copy beam_list),
+    own_texts: [Frozen.of(copy beam_list)],
   }
 }
 
@@ -218,9 +224,26 @@ pub fn App.has_unsaved_changes(self) -> Bool {
   saved.value != format_beam_list(@plan.value)
 }
 
-pub fn App.note_saved(edit self, take list: Text) { @saved_list = Frozen.of(list) }
+// Whether a save may replace this text without asking.
+pub fn App.may_replace(self, text: Str) -> Bool {
+  text.is_blank()
+    or @own_texts.any(own => own.value == text)
+    or text == format_beam_list(@plan.value)
+}
 
-pub fn App.note_failed_save(edit self, reason: Str) {
+pub fn App.note_saved(edit self, take list: Text) {
+  saved = Frozen.of(list)
+  (@saved_list, @own_texts) = (saved, [saved])
+}
+
+// A save can fail after it has replaced the file.
+pub fn App.note_failed_save(edit self, take list: Text, reason: Str) {
   @saved_list = none
+  @own_texts.push(Frozen.of(list))
   @warn("Not saved: {reason}")
+}
+
+pub fn App.note_outside_change(edit self) {
+  (@saved_list, @warning) = (none, none)
+  @dialog = :overwrite(then_quits: @dialog == :quit)
 }

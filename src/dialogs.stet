@@ -4,7 +4,7 @@ import extra/tui { Style }
 import ./app { App }
 import ./map { Supply }
 import ./panels
-import ./saving { save }
+import ./saving { overwrite, save }
 import ./setting { Setting }
 
 pub fn setting_dialog(edit app: App, setting: Setting) {
@@ -22,6 +22,23 @@ pub fn quit_dialog(edit app: App, path: Path) {
     if ui.is_pressed(:char('d')) { ui.quit() }
     if ui.is_pressed(:escape) { app.close_dialog() }
     ui.label("s save  d discard changes  Esc go back")
+  })
+}
+
+// If the save fails, this stays open, so that it can be tried again.
+pub fn overwrite_dialog(edit app: App, path: Path, then_quits: Bool) {
+  claim before overwrite(_, _) { last ui.is_pressed(:char('o')) returned true }
+
+  ui.dialog("overwrite", "Overwrite the beam list?", () => {
+    if ui.is_pressed(:char('o')) and overwrite(edit app, path) {
+      if then_quits { ui.quit() } else { app.close_dialog() }
+    }
+
+    if ui.is_pressed(:escape) { app.close_dialog() }
+    ui.text("The beam list was changed outside the program.")
+    ui.label(
+      if then_quits { "o overwrite and quit  Esc go back" } else { "o overwrite  Esc go back" }
+    )
   })
 }
 

@@ -11,9 +11,13 @@ import ./beam_list { format_beam_list }
 import ./saving { read_beam_list }
 import ./towns { parse_towns }
 import ./view
+import ./dialogs
 
 // Only saving writes a file.
-claim never uses files except [io.read_text, saving.save]
+claim never uses files except [io.read_text, io.stat, saving.overwrite]
+
+// It looks at the file first, unless the planner has been asked.
+claim never uses saving.overwrite except [saving.save, dialogs.overwrite_dialog]
 
 // Plans satellite beams over a map of towns.
 data Options {

@@ -13,7 +13,7 @@ fn disk_with_towns() -> FakeDisk {
 }
 
 with Env = FakeEnv { vars: Map(), arguments: ["towns.csv", "beams.csv"] },
-  Fs, Disk = disk_with_towns(),
+  Fs, Disk, FileInfo = disk_with_towns(),
   Log = FakeLog.new(),
   Signals = FakeSignals.new(),
   Stdin = FakeStdin { input: [], stays_open: true },
@@ -161,4 +161,21 @@ test "a save keeps a beam that was added to the list from outside" {
   exit_code = run_with_outside_edit("c500\r", each("s", "qs"))
   expect Fs.files["beams.csv"] == list_over_ash + added_row
   expect exit_code == 130 and Stdout.out.contains("changed outside the program")
+}
+
+test "o overwrites an outside change, and then q quits at once" {
+  Stdin.after(4s, "soq")
+  expect run_with_outside_edit("", "s\x1b") == 0 and Fs.files["beams.csv"] == list_over_ash
+}
+
+test "o overwrites an outside change and quits, if the save came from quitting" {
+  expect run_with_outside_edit("c500\r", "qso") == 0
+  expect Fs.files["beams.csv"] == "{list_header}1,0,0,10,500,A,500,4,50\n"
+}
+
+test "an interruption prints the list that an outside change kept from being saved" {
+  if each(true, false) { Stdin.after(4s, "\x03") } else { Signals.after(4s, :term) }
+  expect run_with_outside_edit("c500\r", each("qs", "qs\x1b")) == 130
+  expect Stdout.out.contains("{list_header}1,0,0,10,500,A,500,4,50\n")
+  expect Fs.files["beams.csv"] == list_over_ash + added_row
 }

@@ -8,7 +8,7 @@ import ./samples { town }
 import ./saving { read_beam_list }
 import ./view
 
-with Fs, Disk = FakeDisk.new()
+with Fs, Disk, FileInfo = FakeDisk.new()
 
 const path = "beams.csv"
 const header = "beam,x_km,y_km,radius_km,capacity_mbps,band,load_mbps,band_count,separation_km\n"
@@ -177,4 +177,69 @@ test "that holds in long sessions, where half of the keys save" {
   })
 
   play(rng.below(2) == 0, steps)
+}
+
+test "it asks again after Escape, and o then overwrites the change" {
+  change = each(Change.add_beam, Change.garble)
+  later: List<Action> = [:escape, :save, :overwrite, :quit]
+  play(false, [Step { change, action: :save }] + later.map(action => Step { action }))
+  expect Fs.files[path] == list_with(1000)
+}
+
+test "it doesn't ask about the same text, no text, or the text that it's about to write" {
+  change = each(Change.write_original, Change.delete, Change.empty, Change.write_500)
+  play(false, [
+    Step { action: :set_500 },
+    Step { change, action: :save },
+    Step { action: :set_600 },
+    Step { action: :save },
+  ])
+  expect Fs.files[path] == list_with(600)
+}
+
+test "it doesn't ask about what any of its failed saves left" {
+  play(false, [
+    Step { action: :set_500 },
+    Step { fault: each(Fault.all), action: :save },
+    Step { action: :set_600 },
+    Step { fault: each(Fault.all), action: :save },
+    Step { action: each(Action.set_500, Action.set_600) },
+    Step { action: :save },
+  ])
+}
+
+test "an outside change is still protected after a failed try to overwrite it" {
+  play(false, [
+    Step { change: :add_beam, action: :save },
+    Step { fault: :full, action: :overwrite },
+    Step { action: :escape },
+    Step { action: :save },
+  ])
+  expect Fs.files[path].contains("\n2,200,")
+}
+
+test "the box takes only o and Escape, and leaves the plan unsaved" {
+  run_as_written()
+  var app = App([town(0, 0, 700)], list_with(1000)), session = ui.Session.new((80, 24))
+  put_on_disk(Change.add_beam.contents)
+  box = press(edit session, edit app, "s")
+  expect box.contains("The beam list was changed outside the program.")
+  expect box.contains("o overwrite  Esc go back")
+  for key in "sx\rdqnuO\t?".chars { expect press(edit session, edit app, "{key}") == box }
+
+  map = press(edit session, edit app, "\x1b")
+  expect map.contains("(unsaved)") and not map.contains("outside")
+  expect app.plan == App([town(0, 0, 700)], list_with(1000)).plan
+  expect press(edit session, edit app, "q").contains("before quitting?") and not session.has_quit()
+  expect Fs.files.get(path) == bytes_of(Change.add_beam.contents)
+}
+
+test "it asks about a file that has appeared since the start" {
+  run_as_written()
+  var app = App([town(0, 0, 700)], read_beam_list("beams.csv")), session = ui.Session.new((80, 24))
+  put_on_disk(:text(list_with(1000)))
+  expect press(edit session, edit app, "ns").contains("changed outside")
+  expect Fs.files[path] == list_with(1000)
+  expect not press(edit session, edit app, "o").contains("changed outside")
+  expect Fs.files[path] == "{header}1,0,0,6,1000,A,700,4,50\n"
 }

@@ -8,7 +8,7 @@ import ./saving { read_beam_list }
 import ./towns { Town }
 import ./view
 
-with Fs, Disk = FakeDisk.new()
+with Fs, Disk, FileInfo = FakeDisk.new()
 
 // A step is 10 km on this map. Most of the towns are close, so that beams compete for them.
 const villages: List<Town> = [

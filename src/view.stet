@@ -45,6 +45,7 @@ pub fn show(edit app: App, path: Path) {
     :towns => town_report(edit app)
     :help => dialogs.help_dialog(edit app)
     :quit => dialogs.quit_dialog(edit app, path)
+    :overwrite(then_quits) => dialogs.overwrite_dialog(edit app, path, then_quits)
   }
 }
 

@@ -6,7 +6,7 @@ import ./plan { Plan }
 import ./samples { beam, layout_of, town }
 import ./towns { Mbps, Town }
 
-with Fs, Disk = FakeDisk.new()
+with Fs, Disk, FileInfo = FakeDisk.new()
 
 const shift_tab = "\x1b[Z"
 
@@ -34,6 +34,7 @@ fn press(edit app: App, keys: Str, size: (Int, Int) = (80, 24)) -> Text {
 
 // The screen after these keys, with single spaces between its words.
 fn screen_after(keys: Str) -> Text {
+  Fs.files.clear()  // What an earlier call saved would be an outside change.
   var app = sample_app()
   press(edit app, keys).words().list().join(" ")
 }
@@ -252,7 +253,7 @@ test "no keys break the screen, on any map" (
   choices: List<u8>,
   columns: u8,
 ) {
-  every_key = "nwhjklHJKL+-x\tzZcbg0139\r\x1btur?sq".char_list()
+  every_key = "nwhjklHJKL+-x\tzZcbg0139\r\x1btur?sqo".char_list()
   var app = App([first] + others, "")
   for choice in choices.first_items(20) {
     _ = press(edit app, "{every_key[choice % every_key.size]}", (Int(columns) / 3, 12))
