@@ -179,3 +179,18 @@ test "an interruption prints the list that an outside change kept from being sav
   expect Stdout.out.contains("{list_header}1,0,0,10,500,A,500,4,50\n")
   expect Fs.files["beams.csv"] == list_over_ash + added_row
 }
+
+const blank_row = ",,,,,,,,\n"
+
+test "a list with blank rows opens, and a save leaves them out" {
+  Fs.files["towns.csv"] = "{town_header}Ash,0,0,700\n".into_bytes()
+  Fs.files["beams.csv"] =
+    "{list_header}{blank_row}1,0,0,10,1000,A,700,4,50\n{blank_row}".into_bytes()
+  Stdin.after(2s, "\x03")
+  expect run_with_keys("sq") == 0 and Fs.files["beams.csv"] == list_over_ash
+}
+
+test "a row that's partly filled is refused by its own line, after a blank one" {
+  Fs.files["beams.csv"] = "{list_header}{blank_row},0,0,10,1000,A,700,4,50\n".into_bytes()
+  expect run_with_keys("q") == 1 and was_logged("on line 3")
+}
