@@ -1,7 +1,7 @@
 import random
 import tasks
-import ./layout { Band }
-import ./samples { beam, layout_of, town }
+import ./layout { Band, BandCount }
+import ./samples { SmallBeam, SmallTown, beam, beams_from, layout_of, town, towns_from }
 
 // Opens a list that was saved with these bands, which needn't be the best ones.
 fn opened(towns: [Town], layout: Layout) -> App {
@@ -32,6 +32,50 @@ test "better bands are looked for if the list was edited, or the towns load it d
     App([town(0, 0, 6), town(500, 0, 70)], list),
   )
   expect app.plan.service.loads == [0, 70, 0, 0] and app.has_unsaved_changes()
+}
+
+table BlankRow | text: Str {
+  commas       | ",,,,,,,,\n"
+  from_windows | ",,,,,,,,\r\n"
+  spaces       | " , , , , , , , , \n"
+  quoted       | "\"\",,,,,,,,\"\"\n"
+}
+
+// Puts each blank row somewhere after the header.
+fn with_blank_rows(list: Str, blanks: [(u8, BlankRow)]) -> Text {
+  var lines = list.lines().map(line => "{line}\n")
+  for (place, blank) in blanks { lines.insert(1 + place % lines.size, blank.text) }
+  lines.join("")
+}
+
+fn expect_to_open_alike(towns: List<Town>, list: Str, other_list: Str) {
+  (app, other) = (App(towns, list), App(towns, other_list))
+  expect app.plan == other.plan and app.has_unsaved_changes() == other.has_unsaved_changes()
+}
+
+test "any list opens as it would without its blank rows" (
+  drawn_towns: List<SmallTown>,
+  drawn_beams: List<SmallBeam>,
+  band_count: BandCount,
+  is_edited: Bool,
+  blanks: List<(u8, BlankRow)>,
+) {
+  towns = [town(0, 0, 5)] + towns_from(drawn_towns)
+  saved = format_beam_list(Plan(Frozen.of(towns), layout_of(beams_from(drawn_beams), band_count)))
+  list = if is_edited { saved.replace(",A,", ",,") } else { saved }
+  expect_to_open_alike(towns, with_blank_rows(list, blanks), list)
+}
+
+test "a blank row doesn't make a saved list give up its bands, wherever it stands" {
+  list = format_beam_list(Plan(Frozen.of(two_towns), poor_layout()))
+  spaced = with_blank_rows(list, [(u8(each(0..5)), each(BlankRow.all))])
+  expect_to_open_alike(two_towns, spaced, list)
+}
+
+test "the last row needs no line ending, whether or not it's the blank one" {
+  list = format_beam_list(Plan(Frozen.of(two_towns), poor_layout()))
+  expect_to_open_alike(two_towns, list + ",,,,,,,,", list)
+  expect_to_open_alike(two_towns, with_blank_rows(list, [(0, :commas)]).trim_end(), list.trim_end())
 }
 
 type Edit = add | remove | move | resize | set_capacity | set_separation

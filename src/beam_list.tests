@@ -47,6 +47,21 @@ test "a beam that's partly filled in isn't taken for a row of settings" {
   ) fails csv.RecordError { line: 2, .. }
 }
 
+test "blank rows are skipped, even before the row of settings" {
+  list = "{header},,,,,,,,\n,,,,,,,2,400\n,,,,,,,,\n".replace(",", each(",", ";", "\t"))
+  expect parse_beam_list(list) == layout_of([], 2, 400)
+  expect parse_beam_list("{header},,,,,,,,\n") == Layout {}
+}
+
+test "a row with any one cell filled, or the wrong number of cells, isn't blank" {
+  first = header + each(",,,,,,,,\n,,,,,,,,\n", ",,,,,,,,\n1,0,0,5,100,A,0,3,9\n")
+  filled = each(0..9)
+  row = ",".repeat(filled) + "1" + ",".repeat(8 - filled)
+  expect parse_beam_list(first + row) fails csv.RecordError { line: 4, .. }
+  short_or_long = ",".repeat(each(3, 9))
+  expect parse_beam_list(first + short_or_long) fails csv.ParseError { line: 4, .. }
+}
+
 test "a list that's wrong is refused" {
   first = "{header}1,0,0,5,100,A,0,3,9\n"
   expect parse_beam_list("{first}1,0,0,5,100,B,0,3,9") fails Problem.repeated_beam(1)
