@@ -24,7 +24,8 @@
 - Beams keep their bands through an edit, unless they clash, or other bands meet more demand, or as much with fewer beams left out. Each trade of bands among neighbors has to gain by itself, so a gain in one place never brings an unrelated loss in another. When a beam is moved or resized into a clash, it's the first to give way.
 - The division meets the most demand in total, and doesn't try to spread a shortfall evenly.
 - Towns that are equally short are listed in the order of their file.
-- A beam list may be edited by hand, with bands and loads left blank. Loads are always worked out again, and bands that clash are replaced. The plan shows as unsaved whenever a save would change the file from how it was last read or saved, except that a missing or blank file counts as a new plan.
+- A beam list may be edited by hand, with bands and loads left blank. Loads are always worked out again, and bands that clash are replaced. The plan shows as unsaved whenever a save would change the file from how it was last read or saved, except that a missing or blank file counts as a new plan, and blank rows don't count.
+- A blank row has a cell for every column, and a cell of only spaces counts as empty. Such rows never change the bands that a list opens with, and messages give the file's own line numbers.
 - A beam list with other columns, or a town file with no towns or a bad row, is refused with exit code 1.
 - What a failed save may have left in the file, the old list or the new one, is no outside change. But someone else's text that `o` failed to replace still is one.
 - The box about an outside change takes only `o` and Esc, and Ctrl-C and signals act as they do elsewhere. If it came from quitting, `o` quits once the save has worked, and Esc goes back to the map. If `o` fails, the box stays open.

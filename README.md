@@ -59,7 +59,7 @@ Both are CSV, with whole numbers. Places are kilometers east and north of any or
     Madrid,0,0,1500
     Barcelona,490,108,950
 
-The beam list has each beam's band, which is a letter or `none`, and its load. Every row repeats the plan's two settings. If you've changed those and there are no beams, they have one row to themselves, as in `,,,,,,,2,400`.
+The beam list has each beam's band, which is a letter or `none`, and its load. Every row repeats the plan's two settings. If you've changed those and there are no beams, they have one row to themselves, as in `,,,,,,,2,400`. A row of empty cells, which is how a spreadsheet writes one that was cleared, is skipped, and a save leaves it out.
 
     beam,x_km,y_km,radius_km,capacity_mbps,band,load_mbps,band_count,separation_km
     1,0,0,60,1000,A,1000,4,200
@@ -94,6 +94,7 @@ These are proved of saving (src/saving.stet, src/main.stet):
 
 These are only tested:
 - That every edit looks for better bands, that the search changes them only for the better in each part of the map, and that a beam that's moved into a clash gives way (src/app.tests, src/band_search.tests).
+- That a list opens as it would without its blank rows (src/app.tests).
 - How good the search is. It's of limited length, and may miss the best choice. It matches an exhaustive search on 100 maps of 8 beams, and finds the best bands on large maps that are made of small, separate groups of rivals.
 - What each key asks for, undo, and the text of the screen and the files. The proofs stop at the plan, and don't look at how it's drawn, written or read. After generated keys, the table of beams, the saved list and a plain model have to agree, the list has to open as the same plan, and the plan has to show as unsaved just when quitting would lose something (src/sessions.tests).
 - What the box shows and what its keys do. With generated keys, outside changes and disk faults, the file and the screen have to agree with a plain model (src/outside_changes.tests).

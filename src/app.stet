@@ -3,7 +3,7 @@
 import cores
 import ./band_search { improve_bands }
 import ./bands { differ_only_in_bands, is_free }
-import ./beam_list { format_beam_list, parse_beam_list }
+import ./beam_list { format_beam_list, parse_beam_list, without_blank_rows }
 import ./geometry { Spot }
 import ./layout { Beam, Layout }
 import ./plan { Plan }
@@ -39,8 +39,8 @@ pub type App {
   pub report_row: Size = 0,
   // Why the last key didn't work.
   pub warning: Text? = none,
-  // The list that the file holds, or none once a failed save or an outside change has put that in
-  // doubt.
+  // The list that the file holds, blank rows aside, or none once a failed save or an outside change
+  // has put that in doubt.
   saved_list: Frozen<Text>?,
   // The text that was last opened or saved, and the lists that failed saves may have left since.
   pub readonly own_texts: List<Frozen<Text>>,
@@ -50,8 +50,8 @@ pub type App {
 
 data Snapshot { layout: Layout, selected: Size }
 
-// A list that's just as it was saved keeps its bands. If it was edited by hand, or the towns now
-// put other loads on it, better bands are looked for.
+// A list that's just as it was saved, apart from blank rows, keeps its bands. If it was edited by
+// hand, or the towns now put other loads on it, better bands are looked for.
 pub fn App.new(take town_list: List<Town>, beam_list: Str) -> App {
   require not town_list.is_empty()
   claim if parse_beam_list(beam_list) returns listed {
@@ -66,11 +66,14 @@ pub fn App.new(take town_list: List<Town>, beam_list: Str) -> App {
 
   towns = Frozen.of(town_list)
   var layout = parse_beam_list(beam_list)
-  if format_beam_list(Plan(towns, layout)) != beam_list { improve_bands(towns.value, edit layout) }
+  as_saved = format_beam_list(Plan(towns, layout))
+  is_as_saved = as_saved == beam_list
+    or as_saved == (without_blank_rows(beam_list) catch _ { panic("it has just been parsed") })
+  if not is_as_saved { improve_bands(towns.value, edit layout) }
   App {
     plan: Frozen.of(Plan(towns, layout)),
     region: Region.around(towns.value),
-    saved_list: Frozen.of(copy beam_list),
+    saved_list: Frozen.of(if is_as_saved { as_saved } else { copy beam_list }),
     own_texts: [Frozen.of(copy beam_list)],
   }
 }

@@ -90,6 +90,7 @@ pub fn parse_beam_list(text: Str) -> Layout {
   options = csv.RecordOptions { trim_cells: true }
   var is_first = true
   while reader.next() {
+    if is_blank_row(reader.row) { continue }
     if replace(edit is_first, false) {
       settings = reader.decode<Settings>(options)
       (layout.band_count, layout.separation) = (settings.band_count, settings.separation_km)
@@ -112,6 +113,26 @@ pub fn parse_beam_list(text: Str) -> Layout {
   }
 
   layout
+}
+
+// A spreadsheet writes such a row where its cells were cleared.
+fn is_blank_row(cells: [Text]) -> Bool { cells.all(cell => cell.is_blank()) }
+
+// Leaves the rest of the list as it was written.
+pub fn without_blank_rows(text: Str) -> Text {
+  if text.is_blank() { return text }
+
+  separator = csv.guess_separator(text)
+  var reader = csv.named_reader(text, separator), removals = List<csv.Change>()
+  var is_last_blank = false
+  while reader.next() {
+    is_last_blank = is_blank_row(reader.row)
+    if is_last_blank { removals.push(:remove(reader.row_number)) }
+  }
+
+  // A last row with no line ending would take that of the row before it away.
+  ending = if is_last_blank and not text.ends_with("\n") { "\n" } else { "" }
+  csv.with_changes(text + ending, csv.Writer.for_programs(separator), removals)
 }
 
 fn Row.read_band(self) -> Band? {
