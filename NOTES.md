@@ -1,11 +1,5 @@
 # Notes
 
-## Open questions
-- **Is the separation measured between edges or between centers?** The spec doesn't say. It's measured between edges. That's the stricter reading, so a plan keeps the rule either way, and it's what makes a wide beam cost more than a narrow one.
-- **Does a beam's capacity depend on its size?** Here it doesn't. The planner sets each beam's capacity, and resizing leaves it alone.
-- **Is a flat map enough?** Places are whole kilometers east and north of any origin, so latitudes and longitudes have to be projected first.
-- **Should unsaved work survive closing the terminal?** It doesn't. The list is printed to the terminal that has just gone, as when an SSH connection drops. Keeping it would take a recovery file beside the beam list, and today only saving writes a file.
-
 ## Rules that always hold
 1. Beams closer than the chosen separation never share a band.
 2. A beam goes without a band only if its close neighbors use every one.
@@ -17,6 +11,10 @@
 8. A save never replaces text that the program neither read nor wrote, unless the planner has just said to overwrite it.
 
 ## Other rules
+- The separation is measured between the edges of spots.
+- A beam's capacity doesn't depend on its size. The planner sets it, and resizing leaves it alone.
+- The map is flat, so latitudes and longitudes have to be projected first.
+- There's no recovery file. Closing the terminal loses what isn't saved.
 - A town on a spot's edge is covered. Edges that are exactly the separation apart may share a band, but spots that touch never do, even with a separation of 0.
 - A new plan has 4 bands and a separation of 50 km. There can be 1 to 26 bands, and their colors repeat after 8.
 - The first beam has 1,000 Mbps, and later ones copy the selected beam's capacity. A narrow beam's radius starts at 3 steps, and a wide one's at 8.
