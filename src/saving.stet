@@ -18,6 +18,11 @@ fn current_text(path: Path) -> Text? {
         }))
   }
 
+  claim result is not none
+    or io.stat(path) failed _
+    or (any io.stat(_) returned stat { stat?.kind == :pipe })
+    or any io.read_text(_, _) failed problem { problem.reason != :missing }
+
   stat = io.stat(path) catch _ { return none }
   match stat?.kind {
     none => ""
