@@ -6,9 +6,11 @@
 3. A beam without a band serves nobody, and no beam serves a town outside its spot.
 4. No beam carries more than its capacity.
 5. Served and unserved demand add up exactly to each town's total.
-6. With the bands as they are, no other way to divide the towns meets more demand.
+6. With the bands as they are, no other way to divide the towns meets more demand. Minimums and fairness never lower that total.
 7. Only saving writes a file. The saved list has the bands and loads that were on the screen, and opens as the same plan.
 8. A save never replaces text that the program neither read nor wrote, unless the planner has just said to overwrite it.
+9. No town gets more than its minimum while another is below its own and could have had that capacity.
+10. Moving one Mbps to a town that's short would always leave the giver worse off than the receiver was. Of two towns with equal fractions, the earlier in the file counts as worse off.
 
 ## Other rules
 - The separation is measured between the edges of spots.
@@ -19,9 +21,12 @@
 - A new plan has 4 bands and a separation of 50 km. There can be 1 to 26 bands, and their colors repeat after 8.
 - The first beam has 1,000 Mbps, and later ones copy the selected beam's capacity. A narrow beam's radius starts at 3 steps, and a wide one's at 8.
 - A new beam gets the lowest free number, and beams never change their numbers.
-- Beams keep their bands through an edit, unless they clash, or other bands meet more demand, or as much with fewer beams left out. Each trade of bands among neighbors has to gain by itself, so a gain in one place never brings an unrelated loss in another. When a beam is moved or resized into a clash, it's the first to give way.
-- The division meets the most demand in total, and doesn't try to spread a shortfall evenly.
-- Towns that are equally short are listed in the order of their file.
+- Beams keep their bands through an edit, unless they clash, or other bands are better. Better bands meet more Mbps of the minimums, then more demand, and then leave fewer beams out. Fairness alone never changes a band. Each trade of bands among neighbors has to gain by itself, so a gain in one place never brings an unrelated loss in another. When a beam is moved or resized into a clash, it's the first to give way.
+- Each town is served what it would get if Mbps were handed out one at a time, each to the worst-off town that can get it without any town getting less.
+- Minimums and fairness never change a beam's load, only whom it goes to. So a saved list keeps its bands when minimums change, until the next edit.
+- Towns below their minimum are listed first, by most Mbps below it, and then the others by most Mbps short. Ties are in the order of their file.
+- Towns that share a cell of the map show as `▼` if any of them is below its minimum.
+- The report refuses a beam list that's missing, but takes a blank one as a plan with no beams. Its lines end in LF, and names are written unaltered, even one that a spreadsheet would take for a formula. If it can't be written, the exit code is 1.
 - A beam list may be edited by hand, with bands and loads left blank. Loads are always worked out again, and bands that clash are replaced. The plan shows as unsaved whenever a save would change the file from how it was last read or saved, except that a missing or blank file counts as a new plan, and blank rows don't count.
 - A blank row has a cell for every column, and a cell of only spaces counts as empty. Such rows never change the bands that a list opens with, and messages give the file's own line numbers.
 - A beam list with other columns, or a town file with no towns or a bad row, is refused with exit code 1.
