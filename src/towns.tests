@@ -27,3 +27,20 @@ test "a bad cell is reported with its line and column" {
 test "a missing column is reported" {
   expect problem_with("name,x_km,y_km\nAsh,0,0\n").contains("demand_mbps")
 }
+
+const promising_header = "name,x_km,y_km,demand_mbps,minimum_mbps\n"
+
+test "a minimum runs from 0 to the demand, and a blank one is 0" {
+  (cell, minimum) = each(("0", 0), (" 60 ", 60), ("100", 100), ("", 0), ("  ", 0), ("\"\"", 0))
+  expect parse_towns("{promising_header}Ash,0,0,100,{cell}\n")[0].minimum == minimum
+}
+
+test "a town has no minimum if the column is missing" {
+  expect parse_towns("{header}Ash,0,0,100\n")[0].minimum == 0
+}
+
+test "any other minimum is reported with its line and column" {
+  cell = each("101", "-1", "1.5", "none", "1000000001", "99999999999999999999")
+  problem = problem_with("{promising_header}Ash,0,0,100,{cell}\nElm,0,0,1,1\n")
+  expect problem.contains("line 2") and problem.contains("minimum_mbps")
+}
