@@ -13,7 +13,7 @@ pub data Share { town: Size, beam: Size, mbps: Size }
 
 // `links` has a town and a beam that covers it. The network's edges are those links, then one into
 // each town, and then one out of each beam.
-pub type Coverage { links: List<(Size, Size)>, network: Network }
+pub type Coverage { pub readonly links: List<(Size, Size)>, network: Network }
 
 pub fn Coverage.new(towns: [Town], beams: [Beam]) -> Coverage {
   var links = List<(Size, Size)>()

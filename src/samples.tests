@@ -22,18 +22,26 @@ pub fn layout_of(beams: [Beam], band_count: Int, separation: Int = 0) -> Layout 
   }
 }
 
-pub fn town(x: Coordinate, y: Coordinate, demand: Mbps, name: Str = "Ash") -> Town {
-  Town { name, place: Point { x, y }, demand }
+pub fn town(
+  x: Coordinate,
+  y: Coordinate,
+  demand: Mbps,
+  name: Str = "Ash",
+  minimum: Mbps = 0,
+) -> Town {
+  Town { name, place: Point { x, y }, demand, minimum }
 }
 
 // Generated towns and beams are kept close together, so that they often overlap.
 pub type Small = Int where 0 <= it <= 12
 
-pub data SmallTown { x: Small, y: Small, demand: Small }
+pub data SmallTown { x: Small, y: Small, demand: Small, minimum: Small? }
 pub data SmallBeam { x: Small, y: Small, size: Small, capacity: Small, band: Small? }
 
 pub fn towns_from(drawn: [SmallTown]) -> List<Town> {
-  drawn.map(small => town(small.x, small.y, small.demand))
+  drawn.map(
+    small => town(small.x, small.y, small.demand, minimum: min(small.minimum else 0, small.demand))
+  )
 }
 
 pub fn beams_from(drawn: [SmallBeam]) -> List<Beam> {

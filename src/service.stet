@@ -2,6 +2,7 @@
 part service_bound
 
 import ./coverage { Bottleneck, Coverage, Share, find_bottleneck }
+import ./fair_shares { fair_shares }
 import ./geometry { is_inside }
 import ./layout { Beam }
 import ./towns { Town }
@@ -65,8 +66,15 @@ pub fn divide_demand(towns: [Town], beams: [Beam]) -> Service {
 
   coverage = Coverage(towns, beams)
   flow = coverage.max_flow(towns, beams)
-  service = tally(coverage.shares(flow), towns, beams)
-  confirm_best(service.shares, find_bottleneck(flow, towns, beams), towns, beams)
+  bottleneck = find_bottleneck(flow, towns, beams)
+
+  // Towns outside the bottleneck have all that they want, so only those in it are divided again.
+  var shares = coverage.shares(flow).filter(share => not bottleneck.has_town[share.town])
+  shares += fair_shares(coverage, bottleneck, towns, beams)
+  shares.sort_by(share => (share.town, share.beam))
+
+  service = tally(shares, towns, beams)
+  confirm_best(service.shares, bottleneck, towns, beams)
   service
 }
 
