@@ -171,3 +171,33 @@ test "an edit, an undo or a redo that a signal cuts short changes nothing" {
 
   expect app == before
 }
+
+test "a saved list keeps its bands when a minimum is added, until the next edit" {
+  rivals = layout_of([beam(0, 0, 10, 1000), beam(40, 0, 10, 1000)], 1, 50)
+  plain: List<Town> = [town(0, 0, 900), town(40, 0, 200)]
+  promised: List<Town> = [town(0, 0, 900), town(40, 0, 200, minimum: 100)]
+  list = format_beam_list(Plan(Frozen.of(plain), rivals))
+  blank_list = list.replace("A,900,", ",,").replace("none,0,", ",,")
+  expect App(promised, blank_list).plan.service.loads == [0, 200]
+  expect format_beam_list(App(plain, blank_list).plan.value) == list
+
+  var app = App(promised, list)
+  expect app.bands() == [some(0), none] and not app.has_unsaved_changes()
+  expect app.plan.cause_of_shortfall(1) == :no_band
+  app.typed = "950"
+  app.enter_setting(:capacity)
+  expect app.bands() == [none, some(0)] and app.plan.service.served == [0, 200]
+  app.undo()
+  expect app.plan == App(promised, list).plan
+}
+
+test "any saved list opens with its own bands and loads, whatever minimums were added" (
+  drawn_towns: List<SmallTown>,
+  drawn_beams: List<SmallBeam>,
+) {
+  promised = [town(0, 0, 5, minimum: 2)] + towns_from(drawn_towns)
+  plain = promised.map(one => Town { ..one, minimum: 0 })
+  list = format_beam_list(Plan(Frozen.of(plain), layout_of(beams_from(drawn_beams), 2)))
+  app = App(promised, list)
+  expect format_beam_list(app.plan.value) == list and not app.has_unsaved_changes()
+}

@@ -1,5 +1,5 @@
-// Looks for a choice of bands that meets more demand, by simulated annealing. It only proposes: a
-// Plan settles whatever comes out of here, so no rule depends on the search.
+// Looks for a better choice of bands, by simulated annealing. It only proposes: a Plan settles
+// whatever comes out of here, so no rule depends on the search.
 import graph { UnionFind }
 import random
 import ./bands { differ_only_in_bands, settle_bands }
@@ -17,19 +17,32 @@ const seed = 1
 // steps, but only the last one knows that overlapping beams compete for the same towns.
 type Goal = most_beams | most_demand_in_reach | most_served
 
+// Mbps of the towns' minimums, and of their whole demand. The first outranks the second.
+data Score { minimums: Int = 0, demand: Int = 0 }
+
+Score is Ordered
+
+fn Score.add(edit self, other: Score) {
+  @minimums += other.minimums
+  @demand += other.demand
+}
+
 type Search {
   // These stand in for the towns. See `pool_towns`.
   pools: List<Town>,
+  // The same pools, wanting only their minimums, if there are any.
+  promises: List<Town>?,
   coverage: Coverage,
   band_count: Int,
   neighbors: List<List<Size>>,
   // What each beam would carry if it were the only one.
-  lone_loads: List<Int>,
+  lone_loads: List<Score>,
 }
 
-// Bands change only if that meets more demand, or as much with fewer beams left out. So colors
-// don't jump about while the planner nudges a beam. The search wanders all over the map, so each
-// trade that it finds is judged by itself, and a gain in one place can't pay for a loss in another.
+// Bands change only for the better: for more of the minimums, then more demand, and then fewer
+// beams left out. So colors don't jump about while the planner nudges a beam. The search wanders
+// all over the map, so each trade that it finds is judged by itself, and a gain in one place can't
+// pay for a loss in another.
 pub fn improve_bands(towns: [Town], edit layout: Layout) {
   claim differ_only_in_bands(layout, old layout)
 
@@ -39,6 +52,12 @@ pub fn improve_bands(towns: [Town], edit layout: Layout) {
   search = Search(towns, layout)
   for goal in Goal.all {
     search.take_gains(edit layout, search.anneal(goal, layout.beams))
+  }
+
+  // A trade that gives up a minimum is refused until another has met it, so it gets a second
+  // chance.
+  if search.promises is not none {
+    search.take_gains(edit layout, search.anneal(:most_served, layout.beams))
   }
 
   search.take_gains(edit layout, search.sweep(layout.beams))
@@ -93,8 +112,10 @@ fn positions_where(count: Size, is_wanted: fn(Size) -> Bool) -> List<Size> {
 fn Search.new(towns: [Town], layout: Layout) -> Search {
   count = layout.beams.size
   pools = pool_towns(towns, layout.beams)
+  promises = pools.map(pool => Town { ..pool, demand: pool.minimum })
   Search {
     pools,
+    promises: if promises.any(pool => pool.minimum > 0) { promises } else { none },
     coverage: Coverage(pools, layout.beams),
     band_count: layout.band_count,
     neighbors: List.filled_by(
@@ -112,6 +133,7 @@ fn pool_towns(towns: [Town], beams: [Beam]) -> List<Town> {
     over = positions_where(beams.size, at => beams[at].spot.covers(town.place))
     if pool_under.get(over) is some(at) and pools[at].demand + town.demand <= max_mbps {
       pools[at].demand += town.demand
+      pools[at].minimum += town.minimum
     } else {
       pool_under[over] = pools.size
       pools.push(town)
@@ -121,26 +143,48 @@ fn pool_towns(towns: [Town], beams: [Beam]) -> List<Town> {
   pools
 }
 
-fn lone_load(beam: Beam, towns: [Town]) -> Int {
-  min(beam.capacity, towns.sum(town => if beam.spot.covers(town.place) { town.demand } else { 0 }))
+fn lone_load(beam: Beam, towns: [Town]) -> Score {
+  var covered = Score {}
+  for town in towns {
+    if beam.spot.covers(town.place) {
+      covered.add(Score { minimums: town.minimum, demand: town.demand })
+    }
+  }
+
+  Score {
+    minimums: min(beam.capacity, covered.minimums),
+    demand: min(beam.capacity, covered.demand),
+  }
 }
 
 // The score for this goal, and then the number of beams that have a band.
-fn Search.merit(self, goal: Goal, beams: [Beam]) -> (Int, Int) {
+fn Search.merit(self, goal: Goal, beams: [Beam]) -> (Score, Int) {
   working = count_with_band(beams)
   score = match goal {
-    :most_beams => working
+    :most_beams => Score { demand: working }
     :most_demand_in_reach => @demand_in_reach(beams)
-    :most_served => @coverage.max_flow(@pools, beams).total
+    :most_served => @served(beams)
   }
 
   (score, working)
 }
 
-fn Search.demand_in_reach(self, beams: [Beam]) -> Int {
-  var total = 0
+// A plan meets as much of the minimums as it can, and that takes nothing from its total.
+fn Search.served(self, beams: [Beam]) -> Score {
+  Score {
+    minimums: if @promises is some(promises) {
+      @coverage.max_flow(promises, beams).total
+    } else {
+      0
+    },
+    demand: @coverage.max_flow(@pools, beams).total,
+  }
+}
+
+fn Search.demand_in_reach(self, beams: [Beam]) -> Score {
+  var total = Score {}
   for at, beam in beams {
-    if beam.band is not none { total += @lone_loads[at] }
+    if beam.band is not none { total.add(@lone_loads[at]) }
   }
 
   total
@@ -160,7 +204,13 @@ fn Search.anneal(self, goal: Goal, start: [Beam]) -> List<Beam> {
   var rng = random.new(seed)
   var current = copy start, merit = @merit(goal, start)
   var best = copy start, best_merit = merit
-  typical_beam = if goal is :most_beams { 1.0 } else { F64(@lone_loads.sum()) / F64(start.size) }
+  typical_minimums = F64(@lone_loads.sum(load => load.minimums)) / F64(start.size)
+  typical_demand = if goal is :most_beams {
+    1.0
+  } else {
+    F64(@lone_loads.sum(load => load.demand)) / F64(start.size)
+  }
+
   steps = @step_count(goal)
   for step in 0..steps {
     left_out = positions_where(current.size, at => current[at].band is none)
@@ -169,8 +219,13 @@ fn Search.anneal(self, goal: Goal, start: [Beam]) -> List<Beam> {
     @seize_band(edit trial, chosen, rng.below(@band_count))
 
     trial_merit = @merit(goal, trial)
+    (loss, typical_beam) = if trial_merit.0.minimums != merit.0.minimums {
+      (merit.0.minimums - trial_merit.0.minimums, typical_minimums)
+    } else {
+      (merit.0.demand - trial_merit.0.demand, typical_demand)
+    }
+
     temperature = 0.4 * typical_beam * F64(steps - step) / F64(steps)
-    loss = merit.0 - trial_merit.0
     if loss > 0 and rng.float() >= (-F64(loss) / temperature).exp() { continue }
 
     (current, merit) = (trial, trial_merit)
@@ -186,9 +241,9 @@ fn Search.sweep(self, start: [Beam]) -> List<Beam> {
   var beams = copy start
   for at in 0..beams.size {
     if beams[at].band is not none { continue }
-    var costs = List.filled(@band_count, 0)
+    var costs = List.filled(@band_count, Score {})
     for near in @neighbors[at] {
-      if beams[near].band is some(band) { costs[band] += @lone_loads[near] }
+      if beams[near].band is some(band) { costs[band].add(@lone_loads[near]) }
     }
 
     cheapest = costs.find_min_by(cost => cost) else panic("there's always a band")

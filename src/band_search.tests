@@ -14,6 +14,39 @@ test "it gets out of a corner that first come, first served paints itself into" 
   expect count_with_band(searched([], layout_of(row, 2)).layout.beams) == 4
 }
 
+// The minimums and the demand that these towns are served.
+fn score_of(towns: [Town], served: [Size]) -> (Int, Int) {
+  (List.filled_by(towns.size, at => min(served[at], towns[at].minimum)).sum(), served.sum())
+}
+
+fn Plan.score(self) -> (Int, Int) { score_of(@towns.value, @service.served) }
+
+// If `has_minimums`, about half of these towns have one.
+fn random_town(edit rng: random.Rng, x: Int, y: Int, demand: Int, has_minimums: Bool) -> Town {
+  town(x, y, demand, minimum: if has_minimums { rng.below(2) * rng.below(demand + 1) } else { 0 })
+}
+
+test "a minimum outranks any amount of demand" {
+  layout = layout_of([beam(0, 0, 10, 1000), beam(40, 0, 10, 1000)], 1, 50)
+  (minimum, loads) = each((100, [0, 200]), (1, [0, 200]), (0, [900, 0]))
+  expect searched([town(0, 0, 900), town(40, 0, 200, minimum: minimum)], layout).service.loads
+    == loads
+}
+
+test "minimums count in Mbps, each up to its own, and then demand decides" {
+  layout = layout_of([beam(0, 0, 10), beam(40, 0, 10)], 1, 50)
+  two_small = [town(0, 0, 20, minimum: 10), town(1, 0, 20, minimum: 10)]
+  (demand, minimum, loads) =
+    each((21, 21, [0, 21]), (90, 19, [40, 0]), (41, 20, [0, 41]), (39, 20, [40, 0]))
+  expect searched(two_small + [town(40, 0, demand, minimum: minimum)], layout).service.loads
+    == loads
+}
+
+test "fairness alone never changes a band" {
+  layout = layout_of([beam(0, 0, 10, band: 0), beam(20, 0, 20)], 1)
+  expect searched([town(0, 0, 100), town(30, 0, 100)], layout).layout == layout
+}
+
 test "a wide beam gives way to two narrow ones only if they carry more" {
   layout = layout_of([beam(0, 0, 50), beam(-30, 0, 5), beam(30, 0, 5)], 1)
   expect searched([town(-30, 0, 70), town(30, 0, 70)], layout).service.loads == [0, 70, 70]
@@ -45,22 +78,32 @@ test "bands change only for the better" (
   before = Plan(Frozen.of(towns), layout_of(beams_from(drawn_beams.first_items(6)), 2))
   after = searched(towns, before.layout)
   expect after.layout == before.layout
-    or (after.service.served.sum(), count_with_band(after.layout.beams))
-      > (before.service.served.sum(), count_with_band(before.layout.beams))
+    or (after.score(), count_with_band(after.layout.beams))
+      > (before.score(), count_with_band(before.layout.beams))
 }
 
-// The demand that these beams meet, and how many of them have a band.
-fn merit_of_island(plan: Plan, first: Size, end: Size) -> (Int, Int) {
-  (plan.service.loads[first..end].sum(), count_with_band(plan.layout.beams[first..end]))
+// The minimums and the demand that these beams meet, and how many of them have a band.
+fn merit_of_island(plan: Plan, first: Size, end: Size) -> ((Int, Int), Int) {
+  beams = plan.layout.beams[first..end]
+  var served = List.filled(plan.towns.value.size, Size(0))
+  for share in plan.service.shares {
+    if first <= share.beam < end { served[share.town] += share.mbps }
+  }
+
+  (score_of(plan.towns.value, served), count_with_band(beams))
 }
 
 // The islands are too far apart to affect each other, so none has to pay for another's gain.
-test "bands change only for the better in each part of the map" (seed: u64) {
+test "bands change only for the better in each part of the map" (seed: u64, has_minimums: Bool) {
   (island_count, beams_each) = (40, 5)
   var rng = random.new(seed), towns = List<Town>(), beams = List<Beam>()
   for island in 0..island_count {
     west = 400 * island
-    towns += List.filled_by(6, _ => town(west + rng.below(80), rng.below(80), rng.below(90)))
+    towns += List.filled_by(6, _ => {
+      (x, y, demand) = (west + rng.below(80), rng.below(80), rng.below(90))
+      random_town(edit rng, x, y, demand, has_minimums)
+    })
+
     beams += List.filled_by(
       beams_each,
       _ => beam(west + rng.below(80), rng.below(80), 10 + rng.below(40)),
@@ -78,23 +121,26 @@ test "bands change only for the better in each part of the map" (seed: u64) {
 
 // All the beams on an island are neighbors, and each has a town to itself. So the best choice is
 // known, however large the map: the bands go to the beams that can carry most.
-test "it finds the best bands for any number of simple islands" (seed: u64) {
-  var rng = random.new(seed), towns = List<Town>(), beams = List<Beam>(), most = 0
+test "it finds the best bands for any number of simple islands" (seed: u64, has_minimums: Bool) {
+  var rng = random.new(seed), towns = List<Town>(), beams = List<Beam>(), most = (0, 0)
   band_count = 1 + rng.below(3)
   for island in 0..1 + rng.below(300) {
-    var loads = List<Int>()
+    var loads = List<(Int, Int)>()
     for place in 0..2 + rng.below(4) {
       (x, y) = (island % 20 * 200 + place * 10, island / 20 * 200)
       (demand, capacity) = (rng.below(900), rng.below(900))
-      towns.push(town(x, y, demand))
+      own = random_town(edit rng, x, y, demand, has_minimums)
+      towns.push(own)
       beams.push(beam(x, y, 1, capacity))
-      loads.push(min(demand, capacity))
+      loads.push((min(own.minimum, capacity), min(demand, capacity)))
     }
 
-    most += loads.sorted().last_items(band_count).sum()
+    for (minimum, load) in loads.sorted().last_items(band_count) {
+      most = (most.0 + minimum, most.1 + load)
+    }
   }
 
-  expect searched(towns, layout_of(beams, band_count, 50)).service.served.sum() == most
+  expect searched(towns, layout_of(beams, band_count, 50)).score() == most
 }
 
 test "the search measures what a plan would serve" (
@@ -102,19 +148,22 @@ test "the search measures what a plan would serve" (
   drawn_beams: List<SmallBeam>,
 ) {
   (towns, beams) = (towns_from(drawn_towns), beams_from(drawn_beams))
-  expect Search(towns, layout_of(beams, 2)).merit(:most_served, beams).0
-    == divide_demand(towns, beams).served.sum()
+  (score, _) = Search(towns, layout_of(beams, 2)).merit(:most_served, beams)
+  expect (score.minimums, score.demand) == score_of(towns, divide_demand(towns, beams).served)
 }
 
 test "towns under the same beams may want more together than any one town can" {
   beams = List.filled(3, beam(0, 0, 5, max_mbps, band: 0))
   search = Search([town(0, 0, max_mbps), town(1, 0, max_mbps), town(2, 0, 1)], layout_of(beams, 1))
-  expect search.merit(:most_served, beams).0 == 2 * max_mbps + 1
+  expect search.merit(:most_served, beams).0.demand == 2 * max_mbps + 1
 }
 
 // Tries every way to give bands to the beams from `next` on, which have none.
-fn most_possible(towns: [Town], take layout: Layout, next: Size) -> Int {
-  if next == layout.beams.size { return divide_demand(towns, layout.beams).served.sum() }
+fn most_possible(towns: [Town], take layout: Layout, next: Size) -> (Int, Int) {
+  if next == layout.beams.size {
+    return score_of(towns, divide_demand(towns, layout.beams).served)
+  }
+
   var most = most_possible(towns, layout, next + 1)
   for band in 0..layout.band_count {
     if not bands.is_free(layout, next, band) { continue }
@@ -126,10 +175,15 @@ fn most_possible(towns: [Town], take layout: Layout, next: Size) -> Int {
 }
 
 // The search doesn't promise the best answer, so this measures it on a fixed set of maps.
-test "it finds the best bands for a hundred small maps" {
+test "it finds the best bands for a hundred small maps, with minimums and without" {
   var rng = random.new(each(0..100))
-  towns = List.filled_by(20, _ => town(rng.below(100), rng.below(100), rng.below(60)))
+  has_minimums = each(false, true)
+  towns = List.filled_by(20, _ => {
+    (x, y, demand) = (rng.below(100), rng.below(100), rng.below(60))
+    random_town(edit rng, x, y, demand, has_minimums)
+  })
+
   beams = List.filled_by(8, _ => beam(rng.below(100), rng.below(100), 10 + rng.below(30)))
   layout = layout_of(beams, 1 + rng.below(3), 5)
-  expect searched(towns, layout).service.served.sum() == most_possible(towns, layout, 0)
+  expect searched(towns, layout).score() == most_possible(towns, layout, 0)
 }
