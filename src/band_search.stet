@@ -3,8 +3,8 @@
 import graph { UnionFind }
 import random
 import ./bands { differ_only_in_bands, settle_bands }
-import ./coverage { Coverage }
 import ./layout { Band, Beam, Layout }
+import ./market { Market }
 import ./towns { Town, max_mbps }
 
 // The search runs after each key, so it's limited to about this many visits to a beam or a link for
@@ -28,14 +28,13 @@ fn Score.add(edit self, other: Score) {
 }
 
 type Search {
-  // These stand in for the towns. See `pool_towns`.
-  pools: List<Town>,
-  // The same pools, wanting only their minimums, if there are any.
-  promises: List<Town>?,
-  coverage: Coverage,
+  // Pools stand in for the towns. See `pool_towns`.
+  demand: Market,
+  // The pools that have a minimum, wanting only that. A plan meets as much of this as can be met.
+  minimums: Market,
   band_count: Int,
   neighbors: List<List<Size>>,
-  // What each beam would carry if it were the only one.
+  // What each beam would carry if it were the only one, counting only the minimums at stake.
   lone_loads: List<Score>,
 }
 
@@ -56,7 +55,7 @@ pub fn improve_bands(towns: [Town], edit layout: Layout) {
 
   // A trade that gives up a minimum is refused until another has met it, so it gets a second
   // chance.
-  if search.promises is not none {
+  if not search.minimums.towns.is_empty() {
     search.take_gains(edit layout, search.anneal(:most_served, layout.beams))
   }
 
@@ -69,7 +68,7 @@ pub fn improve_bands(towns: [Town], edit layout: Layout) {
 fn Search.take_gains(self, edit layout: Layout, found: [Beam]) {
   claim differ_only_in_bands(layout, old layout)
 
-  var best = @merit(:most_served, layout.beams)
+  var minimums = @minimums.read(layout.beams), demand = @demand.read(layout.beams)
   for trade in @trades(layout.beams, found) {
     // Nothing is gained unless a beam that was left out gets a band.
     if trade.all(at => layout.beams[at].band is not none) { continue }
@@ -77,8 +76,18 @@ fn Search.take_gains(self, edit layout: Layout, found: [Beam]) {
     // Only the bands are taken, so the claim doesn't depend on what the search does.
     var trial = layout
     for at in trade { trial.beams[at].band = found[at].band }
-    merit = @merit(:most_served, trial.beams)
-    if merit > best { (layout, best) = (trial, merit) }
+
+    // Most trades can be refused without the time that a flow takes.
+    (before, after) = (layout.beams, trial.beams)
+    best = (minimums.served, demand.served, count_with_band(before))
+    (most_demand, working) = (demand.ceiling(before, after), count_with_band(after))
+    if (minimums.ceiling(before, after), most_demand, working) <= best { continue }
+    new_minimums = @minimums.read(after)
+    if (new_minimums.served, most_demand, working) <= best { continue }
+    new_demand = @demand.read(after)
+    if (new_minimums.served, new_demand.served, working) <= best { continue }
+
+    (layout, minimums, demand) = (trial, new_minimums, new_demand)
   }
 }
 
@@ -112,17 +121,27 @@ fn positions_where(count: Size, is_wanted: fn(Size) -> Bool) -> List<Size> {
 fn Search.new(towns: [Town], layout: Layout) -> Search {
   count = layout.beams.size
   pools = pool_towns(towns, layout.beams)
-  promises = pools.map(pool => Town { ..pool, demand: pool.minimum })
+  demand = Market(pools, layout.beams)
+  minimums = Market(
+    pools.filter(pool => pool.minimum > 0).map(pool => Town { ..pool, demand: pool.minimum }),
+    layout.beams,
+  )
+
+  // A minimum that's safe without a beam is no reason for that beam to have a band.
+  lone_minimums = minimums.lone_loads(layout.beams, minimums.at_stake(layout.beams))
+  lone_demand = demand.lone_loads(layout.beams, List.filled(pools.size, true))
   Search {
-    pools,
-    promises: if promises.any(pool => pool.minimum > 0) { promises } else { none },
-    coverage: Coverage(pools, layout.beams),
+    demand,
+    minimums,
     band_count: layout.band_count,
     neighbors: List.filled_by(
       count,
       at => positions_where(count, other => layout.are_neighbors(at, other)),
     ),
-    lone_loads: layout.beams.map(beam => lone_load(beam, pools)),
+    lone_loads: List.filled_by(count, at => Score {
+      minimums: lone_minimums[at],
+      demand: lone_demand[at],
+    }),
   }
 }
 
@@ -143,42 +162,16 @@ fn pool_towns(towns: [Town], beams: [Beam]) -> List<Town> {
   pools
 }
 
-fn lone_load(beam: Beam, towns: [Town]) -> Score {
-  var covered = Score {}
-  for town in towns {
-    if beam.spot.covers(town.place) {
-      covered.add(Score { minimums: town.minimum, demand: town.demand })
-    }
-  }
-
-  Score {
-    minimums: min(beam.capacity, covered.minimums),
-    demand: min(beam.capacity, covered.demand),
-  }
-}
-
 // The score for this goal, and then the number of beams that have a band.
 fn Search.merit(self, goal: Goal, beams: [Beam]) -> (Score, Int) {
   working = count_with_band(beams)
   score = match goal {
     :most_beams => Score { demand: working }
     :most_demand_in_reach => @demand_in_reach(beams)
-    :most_served => @served(beams)
+    :most_served => Score { minimums: @minimums.served(beams), demand: @demand.served(beams) }
   }
 
   (score, working)
-}
-
-// A plan meets as much of the minimums as it can, and that takes nothing from its total.
-fn Search.served(self, beams: [Beam]) -> Score {
-  Score {
-    minimums: if @promises is some(promises) {
-      @coverage.max_flow(promises, beams).total
-    } else {
-      0
-    },
-    demand: @coverage.max_flow(@pools, beams).total,
-  }
 }
 
 fn Search.demand_in_reach(self, beams: [Beam]) -> Score {
@@ -194,7 +187,7 @@ fn Search.step_count(self, goal: Goal) -> Int {
   beam_count = @neighbors.size
   degree = @neighbors.sum(near => near.size) / beam_count
   work_to_move = beam_count + degree * degree
-  work_to_score = if goal is :most_served { @coverage.work_per_flow() } else { beam_count }
+  work_to_score = if goal is :most_served { @demand.coverage.work_per_flow() } else { beam_count }
   min(max_steps_per_beam * beam_count, work_per_goal / (work_to_move + work_to_score))
 }
 

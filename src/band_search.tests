@@ -187,3 +187,15 @@ test "it finds the best bands for a hundred small maps, with minimums and withou
   layout = layout_of(beams, 1 + rng.below(3), 5)
   expect searched(towns, layout).score() == most_possible(towns, layout, 0)
 }
+
+// On each island, the second beam only repeats the first, and keeps a band from the third.
+test "a minimum that's met anyway doesn't keep a band from a beam that's needed, on a large map" {
+  var towns = List<Town>(), beams = List<Beam>()
+  for island in 0..600 {
+    (x, y) = (island % 30 * 200, island / 30 * 200)
+    towns += [town(x, y, 10, minimum: 10), town(x + 20, y, 90)]
+    beams += [beam(x, y, 1, band: 0), beam(x, y, 1, band: 1), beam(x + 20, y, 1)]
+  }
+
+  expect searched(towns, layout_of(beams, 2, 50)).short_towns.is_empty()
+}
