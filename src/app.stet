@@ -128,7 +128,7 @@ fn plan_with_search(towns: Frozen<List<Town>>, wanted: Layout) -> Plan {
   Plan(towns, layout)
 }
 
-// The town that's furthest short, or the first one if all are served.
+// The first town that's left short, or the first in the file if all are served.
 pub fn App.neediest_town(self) -> Size { @plan.short_towns.first() else 0 }
 
 pub fn App.add_beam(edit self, width: Width, town: Size) {

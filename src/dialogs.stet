@@ -68,7 +68,7 @@ pub fn help_dialog(edit app: App) {
     }
 
     ui.separator()
-    ui.row(gap: 3, () => {
+    ui.row(gap: 2, () => {
       for supply in Supply.all { ui.label("{supply.mark} {supply.meaning}") }
     })
 

@@ -16,6 +16,7 @@ pub table Supply | mark: Str | meaning: Str    | color: Color {
   full           | "●"       | "fully served"  | :rgb(120, 225, 130)
   partial        | "◐"       | "partly served" | :rgb(255, 215, 80)
   nothing        | "○"       | "not served"    | :rgb(255, 110, 110)
+  below_minimum  | "▼"       | "below minimum" | :rgb(255, 90, 200)
 }
 
 data Cell {
@@ -101,12 +102,17 @@ fn Picture.add_towns(edit self, plan: Plan) {
     (column, row) = @viewport.cell_at(town.place)
     index = @index_of(column, row) else continue
     supply = supply_of(plan, at)
-    is_mixed = @cells[index].supply is some(earlier) and earlier != supply
-    @cells[index].supply = if is_mixed { :partial } else { supply }
+    @cells[index].supply = shared_supply(@cells[index].supply else supply, supply)
   }
 }
 
+fn shared_supply(a: Supply, b: Supply) -> Supply {
+  if a is :below_minimum or b is :below_minimum { return :below_minimum }
+  if a == b { a } else { :partial }
+}
+
 fn supply_of(plan: Plan, town: Size) -> Supply {
+  if plan.below_minimum(town) > 0 { return :below_minimum }
   if plan.service.unserved[town] == 0 { return :full }
   if plan.service.served[town] == 0 { :nothing } else { :partial }
 }
@@ -146,7 +152,7 @@ fn Picture.label_beam(edit self, edit frame: Frame, beam: Beam, is_selected: Boo
   }
 }
 
-// Names the towns that are furthest short, and then the others, while there's room. Names may cover
+// Names the towns that are left short, and then the others, while there's room. Names may cover
 // only so much of the map, or they would bury the spots.
 fn Picture.label_towns(edit self, edit frame: Frame, plan: Plan) {
   var room = Int(@cells.size / 14)

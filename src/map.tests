@@ -81,3 +81,18 @@ test "no name hides a town's mark" (letters: List<Letter>, x: u8) {
   unnamed = towns.map(one => Town { ..one, name: "" })
   expect drawn(towns, []).count("○") == drawn(unnamed, []).count("○")
 }
+
+test "a town below its minimum has a mark of its own, whether or not it gets anything" {
+  towns = [
+    town(0, 0, 300, "Ash", 100),
+    town(50, 30, 300, "Birch", 101),
+    town(100, 60, 1, "Cedar", 1),
+  ]
+  expect drawn(towns, [beam(0, 0, 1), beam(50, 30, 1)]).contains(each("◐Ash", "▼Birch", "▼Cedar"))
+}
+
+test "no town in the same cell hides one that's below its minimum" {
+  var towns: List<Town> = [town(0, 0, 5), town(2, 0, 5), town(9000, 0, 0)]
+  towns.insert(each(0..3), town(3, 0, 5, minimum: 1))
+  expect drawn(towns, [beam(0, 0, 1)]).count("▼") == 1
+}

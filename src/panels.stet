@@ -2,6 +2,7 @@
 import extra/term_ui as ui
 import extra/tui { Style }
 import ./layout { BandCount, band_name }
+import ./map { Supply }
 import ./palette { band_badge }
 import ./plan { Plan }
 
@@ -92,10 +93,15 @@ pub fn short_table(plan: Plan) {
       return ui.text("Every town is fully served.", style: Style { color: :green })
     }
 
+    below = plan.short_towns.count(town => plan.below_minimum(town) > 0)
+    if below > 0 {
+      ui.label("{below.with_noun("town", "towns")} below minimum", style: alarm)
+    }
+
     _ = ui.table_list("short", short_columns, count, 0, takes_focus: false, (row, column) => {
       town = plan.short_towns[row]
       match column {
-        0 => ui.label(plan.towns.value[town].name)
+        0 => ui.label(marked_name(plan, town))
         1 => ui.label(plan.service.unserved[town].with_commas(), align: :right)
         else => {
           cause = plan.cause_of_shortfall(town) else panic("only short towns are listed")
@@ -104,6 +110,11 @@ pub fn short_table(plan: Plan) {
       }
     })
   })
+}
+
+pub fn marked_name(plan: Plan, town: Size) -> Text {
+  name = plan.towns.value[town].name
+  if plan.below_minimum(town) > 0 { "{Supply.below_minimum.mark} {name}" } else { name }
 }
 
 pub fn beam_details(plan: Plan, selected: Size) {

@@ -8,31 +8,40 @@ import ./geometry {
 }
 import ./layout { Layout }
 import ./service { Service, divide_demand, is_best, is_sound, nobody_is_short_needlessly }
-import ./towns { Town }
+import ./towns { Mbps, Town, max_mbps }
 
 pub type Plan {
   pub readonly towns: Frozen<List<Town>>,
   pub readonly layout: Layout,
   pub readonly service: Service,
-  // The positions of the towns that are left short, with the largest shortfall first.
+  // The positions of the towns that are left short, with the neediest first.
   pub readonly short_towns: List<Size>,
 }
   claim has_no_clash(@layout), wastes_no_band(@layout)
   claim is_sound(@service, @towns.value, @layout.beams)
   claim is_best(@service.shares, @towns.value, @layout.beams)
-  claim ranks_shortfalls(@short_towns, @service.unserved)
+  claim ranks_shortfalls(@short_towns, @service, @towns.value)
 
-// The list has every town that's short and no other, each once, with the largest shortfall first.
-pub spec fn ranks_shortfalls(short_towns: [Size], unserved: [Size]) -> Bool {
-  (every town in short_towns { town < unserved.size and unserved[town] > 0 })
-    and (every town, mbps in unserved {
+// The list has every town that's short and no other, each once and in order.
+pub spec fn ranks_shortfalls(short_towns: [Size], service: Service, towns: [Town]) -> Bool {
+  service.served.size == towns.size
+    and service.unserved.size == towns.size
+    and (every town in short_towns { town < towns.size and service.unserved[town] > 0 })
+    and (every town, mbps in service.unserved {
       if mbps > 0 { short_towns.has(town) }
     })
     and every at, later in short_towns {
-      every earlier in short_towns[..at] {
-        earlier != later and unserved[earlier] >= unserved[later]
-      }
+      every earlier in short_towns[..at] { is_listed_before(earlier, later, service, towns) }
     }
+}
+
+// Towns below their minimum come first, by most Mbps below it, and then the others by most Mbps
+// short. Ties are in the order of the file.
+spec fn is_listed_before(a: Int, b: Int, service: Service, towns: [Town]) -> Bool {
+  (a_below, b_below) = (towns[a].minimum - service.served[a], towns[b].minimum - service.served[b])
+  if a_below > 0 or b_below > 0 { return a_below > b_below or (a_below == b_below and a < b) }
+  service.unserved[a] > service.unserved[b]
+    or (service.unserved[a] == service.unserved[b] and a < b)
 }
 
 pub fn Plan.new(take towns: Frozen<List<Town>>, wanted: Layout) -> Plan {
@@ -45,25 +54,36 @@ pub fn Plan.new(take towns: Frozen<List<Town>>, wanted: Layout) -> Plan {
   var layout = wanted
   settle_bands(edit layout)
   service = divide_demand(towns.value, layout.beams)
-  short_towns = rank_shortfalls(service.unserved)
+  short_towns = rank_shortfalls(service, towns.value)
   Plan { towns, layout, service, short_towns }
 }
 
-fn rank_shortfalls(unserved: [Size]) -> List<Size> {
-  claim ranks_shortfalls(result, unserved)
+fn rank_shortfalls(service: Service, towns: [Town]) -> List<Size> {
+  require service.served.size == towns.size, service.unserved.size == towns.size
+  proved require every mbps in service.unserved { mbps <= max_mbps }
+  claim ranks_shortfalls(result, service, towns)
 
   var short = List<Size>()
-  for at, mbps in unserved {
+  for at, mbps in service.unserved {
     invariant every town in short { town < at }
     invariant every i in 0..short.size {
-      every j in 0..i { short[j] != short[i] }
+      every j in 0..i { short[j] < short[i] }
     }
 
     if mbps > 0 { short.push(at) }
   }
 
-  short.sort_by_int(at => -unserved[at])
+  short.sort_by_int(at => {
+    below = towns[at].below_minimum(service.served[at])
+    if below > 0 { -max_mbps - below } else { -service.unserved[at] }
+  })
+
   short
+}
+
+// How many Mbps the town lacks of its minimum.
+pub fn Plan.below_minimum(self, town: Size) -> Mbps {
+  @towns.value[town].below_minimum(@service.served[town])
 }
 
 // No customer, wherever they are, hears two beams on one band.

@@ -24,3 +24,15 @@ test "a plan may have no beams or no towns" {
   expect Plan(Frozen.of([town(0, 0, 5)]), Layout {}).service.unserved == [5]
   expect Plan(Frozen.of([]), layout_of([beam(0, 0, 1)], 1)).service.loads == [0]
 }
+
+test "towns below their minimum come first, by most below it, with ties in the order of the file" {
+  towns = [
+    town(0, 0, 1_000_000_000),
+    town(0, 0, 7, minimum: 5),
+    town(0, 0, 90, minimum: 5),
+    town(0, 0, 6, minimum: 6),
+    town(50, 0, 300, minimum: 100),
+    town(0, 0, 1, minimum: 1),
+  ]
+  expect Plan(Frozen.of(towns), layout_of([beam(50, 0, 1)], 1)).short_towns == [3, 1, 2, 5, 0, 4]
+}

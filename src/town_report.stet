@@ -5,25 +5,30 @@ import ./app { App, Width }
 import ./panels
 import ./plan { Plan }
 
-const columns = [
-  ui.TableColumn { title: "Town" },
-  ui.TableColumn { title: "Demand", width: :fit, align: :right },
-  ui.TableColumn { title: "Served", width: :fit, align: :right },
-  ui.TableColumn { title: "Short", width: :fit, align: :right },
-  ui.TableColumn { title: "Why", width: :fixed(10) },
-  ui.TableColumn { title: "From beams" },
-]
+type Column = town | demand | minimum | served | short | why | sources
+
+table heading(column: Column) -> ui.TableColumn {
+  :town    => ui.TableColumn { title: "Town" }
+  :demand  => ui.TableColumn { title: "Demand", width: :fit, align: :right }
+  :minimum => ui.TableColumn { title: "Minimum", width: :fit, align: :right }
+  :served  => ui.TableColumn { title: "Served", width: :fit, align: :right }
+  :short   => ui.TableColumn { title: "Short", width: :fit, align: :right }
+  :why     => ui.TableColumn { title: "Why", width: :fixed(10) }
+  :sources => ui.TableColumn { title: "From beams" }
+}
 
 pub fn town_report(edit app: App) {
   plan = app.plan
   order = neediest_first(plan.value)
+  has_minimums = plan.towns.value.any(town => town.minimum > 0)
+  columns = Column.all.filter(column => has_minimums or column != :minimum)
   ui.dialog("towns", "Towns, in Mbps", width: :percent(96), height: :percent(90), () => {
     app.report_row = ui.table_list(
       "rows",
-      columns,
+      columns.map(column => heading(column)),
       order.size,
       app.report_row,
-      (row, column) => cell(plan.value, order[row], column),
+      (row, column) => cell(plan.value, order[row], columns[column]),
     )
 
     // A row has room for only a few beams.
@@ -53,20 +58,21 @@ fn neediest_first(plan: Plan) -> List<Size> {
   order
 }
 
-fn cell(plan: Plan, at: Size, column: Size) {
+fn cell(plan: Plan, at: Size, column: Column) {
   town = plan.towns.value[at]
   unserved = plan.service.unserved[at]
   match column {
-    0 => ui.label(town.name)
-    1 => ui.label(town.demand.with_commas(), align: :right)
-    2 => ui.label(plan.service.served[at].with_commas(), align: :right)
-    3 => ui.label(
+    :town => ui.label(panels.marked_name(plan, at))
+    :demand => ui.label(town.demand.with_commas(), align: :right)
+    :minimum => ui.label(town.minimum.with_commas(), align: :right)
+    :served => ui.label(plan.service.served[at].with_commas(), align: :right)
+    :short => ui.label(
       unserved.with_commas(),
       style: if unserved > 0 { panels.alarm } else { Style {} },
       align: :right,
     )
-    4 => ui.label(plan.cause_of_shortfall(at)?.text else "")
-    else => ui.label(sources(plan, at))
+    :why => ui.label(plan.cause_of_shortfall(at)?.text else "")
+    :sources => ui.label(sources(plan, at))
   }
 }
 

@@ -10,6 +10,8 @@ pub type Mbps = Int where 0 <= it <= max_mbps
 // `minimum` is the part of its demand that the town has been promised.
 pub data Town { name: Text, place: Point, demand: Mbps, minimum: Mbps = 0 } where minimum <= demand
 
+pub fn Town.below_minimum(self, served: Size) -> Mbps { max(@minimum - served, 0) }
+
 type Name = Text where not it.is_blank(), "can't be blank"
 
 data Row { name: Name, x_km: Coordinate, y_km: Coordinate, demand_mbps: Mbps, minimum_mbps: Mbps? }

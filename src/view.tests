@@ -260,3 +260,64 @@ test "no keys break the screen, on any map" (
     expect app.selected_beam() is not none or app.plan.layout.beams.is_empty()
   }
 }
+
+const promised: List<Town> = [
+  town(0, 0, 1000, "Ash", 600),
+  town(1, 0, 500, "Birch"),
+  town(2, 0, 100, "Cedar", 100),
+]
+
+const far_dale: Town = town(500, 0, 40, "Dale, Upper", 10)
+
+// The screen after these keys, for towns around one beam.
+fn screen_with(towns: List<Town>, capacity: Mbps, keys: Str) -> Text {
+  layout = layout_of([beam(0, 0, 10, capacity)], 4, 50)
+  var app = App(towns, format_beam_list(Plan(Frozen.of(towns), layout)))
+  press(edit app, keys).words().list().join(" ")
+}
+
+fn has_in_order(screen: Str, parts: [Str]) -> Bool {
+  first = parts.first() else return true
+  (_, some(rest)) = screen.cut_text(first) else return false
+  has_in_order(rest, parts[1..])
+}
+
+test "the screen counts the towns below their minimum, and both lists mark them and put them first" {
+  expect has_in_order(screen_with(promised, 350, ""), [
+    "2 towns below minimum",
+    "▼ Ash 700",
+    "▼ Cedar 50",
+    "│Birch 500",
+  ])
+  expect has_in_order(screen_with(promised, 350, "t"), [
+    "Demand Minimum Served Short",
+    "▼ Ash 1,000 600 300 700",
+    "▼ Cedar 100 100 50 50",
+    "│ Birch 500 0 0 500",
+  ])
+  expect has_in_order(screen_with(promised + [far_dale], 350, each("", "t")), [
+    "▼ Ash ", "▼ Cedar ", "▼ Dale", "Birch 500",
+  ])
+}
+
+test "nothing is marked or counted once every minimum is met" {
+  expect not screen_with(promised, 700, each("", "t")).contains(each("▼", "below"))
+  expect screen_with(promised, 699, "").contains("1 town below minimum")
+}
+
+test "the count fits a small screen, however many towns are below their minimum" {
+  expect screen_with(List.filled(12_345, far_dale), 0, "").contains("12,345 towns below minimum")
+}
+
+test "the list has a column of minimums only if a town has one" {
+  expect screen_with(promised, 2000, "t").contains("Minimum")
+  expect not screen_after("t").contains("Minimum")
+}
+
+test "a new beam goes over a town below its minimum, before one that's further short" {
+  expect screen_with(promised + [far_dale], 700, each("n", "w")).contains("Beam 2 at (500, 0)")
+}
+
+test "? explains the mark for a town below its minimum" {
+  expect screen_after("?").contains("▼ below minimum")
+}
