@@ -1,4 +1,4 @@
-// patchwork TOWNS BEAMS
+// patchwork [--report] TOWNS BEAMS
 //
 // Plans satellite beams over a map of towns, on the terminal.
 import cli
@@ -8,6 +8,7 @@ import terminal
 import extra/term_ui as ui
 import ./app { App }
 import ./beam_list { format_beam_list }
+import ./csv_report { format_report }
 import ./saving { read_beam_list }
 import ./towns { parse_towns }
 import ./view
@@ -21,8 +22,10 @@ claim never uses saving.overwrite except [saving.save, dialogs.overwrite_dialog]
 
 // Plans satellite beams over a map of towns.
 data Options {
-  towns: cli.File,  // a CSV file with the columns name, x_km, y_km and demand_mbps
+  // a CSV file with the columns name, x_km, y_km, demand_mbps and maybe minimum_mbps
+  towns: cli.File,
   beams: cli.File,  // the beam list, which is opened if it exists
+  report: Bool,     // print what each town is served, as CSV, and exit
 }
 
 Options is cli.Cli { towns as "TOWNS", beams as "BEAMS" }
@@ -39,7 +42,9 @@ fn load(options: Options) -> App {
 
   if towns.is_empty() { fail Failure { message: "{options.towns} lists no towns" } }
 
-  App(towns, read_beam_list(options.beams.path())) catch e {
+  // A report on a list that's missing would say that nobody is served.
+  path = options.beams.path()
+  App(towns, if options.report { io.read_text(path) } else { read_beam_list(path) }) catch e {
     fail Failure { message: "can't read the beam list: {e}" }
   }
 }
@@ -61,8 +66,23 @@ fn run_on_screen(edit app: App, path: Path) -> ui.Ending {
   ending
 }
 
+fn print_report(app: App) {
+  claim never uses files
+
+  io.write_stdout(format_report(app.plan.value)) catch e {
+    fail Failure { message: "can't print the report: {e}" }
+  }
+}
+
 fn run(options: Options) -> u8 {
+  claim if options.report { run_on_screen never called and io.save never called }
+
   var app = load(options)
+  if options.report {
+    print_report(app)
+    return 0
+  }
+
   if run_on_screen(edit app, options.beams.path()) is :quit { return 0 }
 
   // Nobody was asked whether to save, so this neither overwrites the file nor drops the work.

@@ -194,3 +194,63 @@ test "a row that's partly filled is refused by its own line, after a blank one" 
   Fs.files["beams.csv"] = "{list_header}{blank_row},0,0,10,1000,A,700,4,50\n".into_bytes()
   expect run_with_keys("q") == 1 and was_logged("on line 3")
 }
+
+const promising_header = "name,x_km,y_km,demand_mbps,minimum_mbps\n"
+
+const report_header =
+  "name,demand_mbps,minimum_mbps,served_mbps,short_mbps,below_minimum_mbps,why,beams\n"
+
+// Runs with no terminal, and checks that no file changes.
+fn run_report() -> u8 {
+  run_as_written()
+  Terminal.attached = false
+  Env.arguments = ["--report", "towns.csv", "beams.csv"]
+  files = Fs.files
+  exit_code = main()
+  expect Fs.files == files
+  exit_code
+}
+
+test "the report has a row for each town, and exits with 0 though minimums aren't met" {
+  rows = "Ash,0,0,1000,600\nBirch,1,0,500,\nCedar,2,0,100,100\n\"Dale, Upper\",500,0,40,10\n"
+  Fs.files["towns.csv"] = "{promising_header}{rows}".into_bytes()
+  Fs.files["beams.csv"] = "{list_header}1,0,0,10,350,{each("A,350", ",")},4,50\n".into_bytes()
+  expect run_report() == 0 and Log.lines.is_empty()
+  expect Stdout.out == report_header + """
+    Ash,1000,600,300,700,300,beams full,1A:300
+    Birch,500,0,0,500,0,beams full,
+    Cedar,100,100,50,50,50,beams full,1A:50
+    "Dale, Upper",40,10,0,40,10,no beam,
+
+    """
+}
+
+test "the report has the bands that the screen would open with" {
+  Fs.files["towns.csv"] = "{promising_header}Ash,0,0,900,\nBirch,40,0,200,100\n".into_bytes()
+  (first, second, rows) = each(
+    ("A,900", "none,0", "Ash,900,0,900,0,0,,1A:900\nBirch,200,100,0,200,100,no band,\n"),
+    (",", ",", "Ash,900,0,0,900,0,no band,\nBirch,200,100,200,0,0,,2A:200\n"),
+  )
+  Fs.files["beams.csv"] =
+    "{list_header}1,0,0,10,1000,{first},1,50\n2,40,0,10,1000,{second},1,50\n".into_bytes()
+  expect run_report() == 0 and Stdout.out == report_header + rows
+}
+
+test "a bad minimum is refused by its column and line, with or without the report" {
+  Fs.files["towns.csv"] = "{promising_header}Ash,0,0,100,{each("101", "-1", "1.5")}\n".into_bytes()
+  Fs.files["beams.csv"] = copy list_over_ash.bytes
+  exit_code = if each(true, false) { run_report() } else { run_with_keys("q") }
+  expect exit_code == 1 and was_logged("minimum_mbps") and was_logged("line 2")
+  expect Stdout.out == ""
+}
+
+test "the report refuses a beam list that's missing or bad" {
+  if each(true, false) { Fs.files["beams.csv"] = copy "shopping list".bytes }
+  expect run_report() == 1 and was_logged("can't read the beam list") and Stdout.out == ""
+}
+
+test "the report takes a blank beam list as a plan with no beams" {
+  Fs.files["beams.csv"] = []
+  expect run_report() == 0
+  expect Stdout.out == "{report_header}Ash,700,0,0,700,0,no beam,\nBirch,40,0,0,40,0,no beam,\n"
+}
