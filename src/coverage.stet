@@ -1,6 +1,7 @@
 // Which beams reach which towns, as a flow network. Demand flows from a source through the towns to
 // the beams that cover them, and on to a sink, so a maximum flow meets as much of it as can be met.
 import graph { Flow, Network }
+import ./geometry { is_inside }
 import ./layout { Beam }
 import ./towns { Town }
 
@@ -15,7 +16,17 @@ pub data Share { town: Size, beam: Size, mbps: Size }
 // each town, and then one out of each beam.
 pub type Coverage { pub readonly links: List<(Size, Size)>, network: Network }
 
+pub spec fn has_every_link(links: [(Size, Size)], towns: [Town], beams: [Beam]) -> Bool {
+  every town_at, town in towns {
+    every beam_at, beam in beams {
+      if is_inside(town.place, beam.spot) { links.has((town_at, beam_at)) }
+    }
+  }
+}
+
 pub fn Coverage.new(towns: [Town], beams: [Beam]) -> Coverage {
+  claim has_every_link(result.links, towns, beams)
+
   var links = List<(Size, Size)>()
   for town_at, town in towns {
     for beam_at, beam in beams {

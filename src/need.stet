@@ -10,6 +10,76 @@ const whole = 1 << fraction_bits
 // rest of its demand is.
 type Level = Int where 0 <= it <= 2 * whole
 
+// A town's level and then its position, so that the worst off is the least.
+pub type Standing = (Int, Int)
+
+// This is above the standing of any town that wants more.
+pub const contented: Standing = (2 * whole, 0)
+
+pub fn standing(town: Town, at: Size, served: Size) -> Standing {
+  require served < town.demand
+  claim result < contented
+
+  if served < town.minimum { return (fraction(served, town.minimum), at) }
+  (whole + fraction(served - town.minimum, town.demand - town.minimum), at)
+}
+
+fn fraction(part: Mbps, total: Mbps) -> Int {
+  require part < total
+  claim 0 <= result < whole, result * total <= part * whole < (result + 1) * total
+
+  Int(i128(part) * whole / total)
+}
+
+// The rule, for two towns that want more. One that's below its minimum is worse off than any that
+// isn't. Otherwise the smaller fraction is worse off, and then the one that's earlier in the file.
+pub spec fn is_worse_off(towns: [Town], a: Int, a_served: Int, b: Int, b_served: Int) -> Bool {
+  (a_town, b_town) = (towns[a], towns[b])
+  (is_a_below, is_b_below) = (a_served < a_town.minimum, b_served < b_town.minimum)
+  if is_a_below != is_b_below { return is_a_below }
+
+  // Each fraction is multiplied by the bottom of the other.
+  (a_product, b_product) = if is_a_below {
+    (a_served * b_town.minimum, b_served * a_town.minimum)
+  } else {
+    (
+      (a_served - a_town.minimum) * (b_town.demand - b_town.minimum),
+      (b_served - b_town.minimum) * (a_town.demand - a_town.minimum),
+    )
+  }
+
+  a_product < b_product or (a_product == b_product and a < b)
+}
+
+pub proof fn standings_are_exact(towns: [Town], a: Size, a_served: Size, b: Size, b_served: Size) {
+  require a < towns.size, b < towns.size, a_served < towns[a].demand, b_served < towns[b].demand
+  claim (standing(towns[a], a, a_served) < standing(towns[b], b, b_served))
+    == is_worse_off(towns, a, a_served, b, b_served)
+
+  (a_town, b_town) = (towns[a], towns[b])
+  if a_served < a_town.minimum and b_served < b_town.minimum {
+    fractions_are_exact(a_served, a_town.minimum, b_served, b_town.minimum)
+  } else if a_served >= a_town.minimum and b_served >= b_town.minimum {
+    fractions_are_exact(
+      a_served - a_town.minimum,
+      a_town.demand - a_town.minimum,
+      b_served - b_town.minimum,
+      b_town.demand - b_town.minimum,
+    )
+  }
+}
+
+proof fn fractions_are_exact(a: Mbps, a_total: Mbps, b: Mbps, b_total: Mbps) {
+  require a < a_total, b < b_total
+  claim (fraction(a, a_total) < fraction(b, b_total)) == (a * b_total < b * a_total)
+  claim (fraction(a, a_total) > fraction(b, b_total)) == (a * b_total > b * a_total)
+
+  (x, y, both) = (fraction(a, a_total), fraction(b, b_total), a_total * b_total)
+  prove 0 < both < whole
+  prove x * both <= a * b_total * whole < (x + 1) * both
+  prove y * both <= b * a_total * whole < (y + 1) * both
+}
+
 // What a town wants, without its name and place.
 data Want { minimum: Mbps, extra: Mbps }
 
@@ -19,8 +89,8 @@ fn Want.mbps_to_reach(self, level: Level) -> Int {
 }
 
 // Rounds up.
-fn part_of(mbps: Mbps, fraction: Int) -> Int {
-  Int((i128(mbps) * fraction + (whole - 1)) >> fraction_bits)
+fn part_of(mbps: Mbps, share: Int) -> Int {
+  Int((i128(mbps) * share + (whole - 1)) >> fraction_bits)
 }
 
 // What each of `members` gets if the capacity is handed out one Mbps at a time, to the worst off of

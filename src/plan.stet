@@ -7,7 +7,7 @@ import ./geometry {
   Point, are_far_enough, is_at_least, is_inside, overlap_is_too_close, separation_is_between_edges,
 }
 import ./layout { Layout }
-import ./service { Service, divide_demand, is_best, is_sound, nobody_is_short_needlessly }
+import ./service { Service, divide_demand, is_best, is_fair, is_sound, nobody_is_short_needlessly }
 import ./towns { Mbps, Town, max_mbps }
 
 pub type Plan {
@@ -20,6 +20,7 @@ pub type Plan {
   claim has_no_clash(@layout), wastes_no_band(@layout)
   claim is_sound(@service, @towns.value, @layout.beams)
   claim is_best(@service.shares, @towns.value, @layout.beams)
+  claim is_fair(@service.served, @towns.value, @layout.beams)
   claim ranks_shortfalls(@short_towns, @service, @towns.value)
 
 // The list has every town that's short and no other, each once and in order.

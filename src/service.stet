@@ -1,10 +1,12 @@
 // Divides each town's demand among the beams that can serve it.
-part service_bound
+part service_bound, service_fairness
 
-import ./coverage { Bottleneck, Coverage, Share, find_bottleneck }
+import graph { Graph }
+import ./coverage { Bottleneck, Coverage, Share, find_bottleneck, has_every_link }
 import ./fair_shares { fair_shares }
 import ./geometry { is_inside }
 import ./layout { Beam }
+import ./need { Standing, contented, is_worse_off, standing, standings_are_exact }
 import ./towns { Town }
 
 // `loads` has an item for each beam, and `served` and `unserved` have one for each town.
@@ -63,6 +65,7 @@ pub spec fn is_sound(service: Service, towns: [Town], beams: [Beam]) -> Bool {
 pub fn divide_demand(towns: [Town], beams: [Beam]) -> Service {
   claim is_sound(result, towns, beams)
   claim is_best(result.shares, towns, beams)
+  claim is_fair(result.served, towns, beams)
 
   coverage = Coverage(towns, beams)
   flow = coverage.max_flow(towns, beams)
@@ -75,6 +78,7 @@ pub fn divide_demand(towns: [Town], beams: [Beam]) -> Service {
 
   service = tally(shares, towns, beams)
   confirm_best(service.shares, bottleneck, towns, beams)
+  confirm_fair(service, coverage.links, towns, beams)
   service
 }
 

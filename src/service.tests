@@ -63,3 +63,19 @@ test "a bottleneck has to include every working beam over its towns" {
   expect is_closed(one_beam, towns, [beam(0, 0, 5, band: 0), beam(0, 0, 5)])
   expect not is_closed(one_beam, towns, [beam(0, 0, 5, band: 0), beam(0, 0, 5, band: 1)])
 }
+
+// Whether the check passes these shares, each of which is a town, a beam and its Mbps.
+fn passes_as_fair(shares: [(Int, Int, Int)], towns: [Town], beams: [Beam]) -> Bool {
+  service = tally(shares.map(((town, beam, mbps)) => Share { town, beam, mbps }), towns, beams)
+  links = Coverage(towns, beams).links
+  check_bars(find_bars(service, links, towns, beams), service, links, towns, beams)
+}
+
+test "the check of fairness passes only the one division, even where traffic has to move" {
+  towns = [town(0, 0, 6), town(50, 0, 2, minimum: 2), town(100, 0, 6)]
+  beams = [beam(25, 0, 30, 5, 0), beam(75, 0, 30, 4, 1)]
+  (to_first, moved, to_last) = (each(0..=3), each(0..=2), each(0..=2))
+  shares = [(0, 0, to_first + moved), (1, 0, 2 - moved), (1, 1, moved), (2, 1, to_last + 2 - moved)]
+  expect passes_as_fair(shares.filter(share => share.2 > 0), towns, beams)
+    == ((to_first, moved, to_last) == (3, 1, 2))
+}
