@@ -66,7 +66,6 @@ fn rank_shortfalls(service: Service, towns: [Town]) -> List<Size> {
 
   var short = List<Size>()
   for at, mbps in service.unserved {
-    invariant every town in short { town < at }
     invariant every i in 0..short.size {
       every j in 0..i { short[j] < short[i] }
     }

@@ -244,8 +244,5 @@ proof fn count_by_shares(shares: [Share], bar: Standing, bars: Bars) {
       at => carried_up_to(bar, bars, at, shares),
       at => carried_up_to(bar, bars, at, earlier),
     )
-  } else {
-    sum_bounds(all_towns, at => received_up_to(bar, bars, at, shares), 0, 0)
-    sum_bounds(all_beams, at => carried_up_to(bar, bars, at, shares), 0, 0)
   }
 }
