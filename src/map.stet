@@ -171,18 +171,25 @@ fn Picture.label_town(edit self, edit frame: Frame, plan: Plan, at: Size) -> Siz
   (mark, row) = @viewport.cell_at(town.place)
   if @index_of(mark, row) is none { return 0 }
 
+  // On a crowded map this spares most names the time that it takes to measure them.
+  if @has_mark(mark - 1, row) and @has_mark(mark + 1, row) { return 0 }
+
   // A tab's width depends on where it falls, and a name is written a letter at a time.
   name = town.name.replace("\t", " ")
   width = display_width(name)
   for (column, beyond) in [(mark + 1, mark + 1 + width), (mark - width, mark - width - 1)] {
     // A name with a mark at each end could belong to either.
-    if @index_of(beyond, row) is some(next) and @cells[next].supply is not none { continue }
+    if @has_mark(beyond, row) { continue }
     if not @reserve(column, row, width) { continue }
     @write_name(edit frame, column, row, name)
     return width
   }
 
   0
+}
+
+fn Picture.has_mark(self, column: Int, row: Int) -> Bool {
+  @index_of(column, row) is some(index) and @cells[index].supply is not none
 }
 
 // Each letter keeps its cell's tint, so that a name doesn't change the shape of a spot.
