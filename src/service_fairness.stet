@@ -82,6 +82,8 @@ fn find_bars(service: Service, links: [(Size, Size)], towns: [Town], beams: [Bea
   waiting.sort()
   passes = Graph.from_edges(towns.size + beams.size, edges)
     else panic("the beams cover more than a billion towns between them")
+
+  // allow(slow-guard): the goals are checked in one pass, which is less than the search takes.
   bars = passes.first_goal(waiting.map(((_, town)) => town))
     .map(first => if first is some(at) { waiting[at] } else { contented })
   Bars { of_town: bars[..towns.size], of_beam: bars[towns.size..] }

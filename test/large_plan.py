@@ -1,7 +1,8 @@
 #!/usr/bin/env python3
 """Edits a large plan in the built program, $PROGRAM, and checks the rules on the list that it saves.
 
-It then stops the program while it's busy, and checks the list that it prints.
+It then checks that plan's report. Last, it stops the program while it's busy, and checks the list
+that it prints.
 
 The numbers of towns and beams can be given as arguments.
 """
@@ -18,6 +19,8 @@ import sys
 import termios
 import threading
 import time
+from collections import Counter
+from fractions import Fraction
 from pathlib import Path
 
 TOWN_COUNT, BEAM_COUNT = map(int, sys.argv[1:] or [20_000, 400])
@@ -40,9 +43,11 @@ def write_inputs():
         return f"{rng.randrange(side)},{rng.randrange(side)}"
 
     with open("towns.csv", "w") as file:
-        print("name,x_km,y_km,demand_mbps", file=file)
+        print("name,x_km,y_km,demand_mbps,minimum_mbps", file=file)
         for number in range(TOWN_COUNT):
-            print(f"Town {number},{place()},{rng.randrange(100)}", file=file)
+            where, demand = place(), rng.randrange(100)
+            minimum = [0, 0, demand // 2, demand][number % 4]
+            print(f"Town {number},{where},{demand},{minimum}", file=file)
     with open("beams.csv", "w") as file:
         print("beam,x_km,y_km,radius_km,capacity_mbps,band,load_mbps,band_count,separation_km", file=file)
         capacity = 50 * TOWN_COUNT // BEAM_COUNT
@@ -106,7 +111,7 @@ def stop_while_busy():
 
 def parse_table(text):
     return [
-        {column: cell if column in ("name", "band") else int(cell) for column, cell in row.items()}
+        {column: cell if column in ("name", "band", "why", "beams") else int(cell) for column, cell in row.items()}
         for row in csv.DictReader(text.splitlines())
     ]
 
@@ -135,12 +140,50 @@ def check_rules(towns, beams):
         assert beam["load_mbps"] == most if is_alone else beam["load_mbps"] <= most, beam
 
 
+def standing(at, town, served):
+    minimum = town["minimum_mbps"]
+    if served < minimum:
+        return False, Fraction(served, minimum), at
+    return True, Fraction(served - minimum, town["demand_mbps"] - minimum), at
+
+
+def check_report(towns, beams):
+    command = [os.environ["PROGRAM"], "--report", "towns.csv", "beams.csv"]
+    run = subprocess.run(command, stdin=subprocess.DEVNULL, capture_output=True, start_new_session=True)
+    assert (run.returncode, SLOW_CONTRACT_NOTE.sub(b"", run.stderr, count=1)) == (0, b""), run.stderr
+    rows = parse_table(run.stdout.decode())
+    assert [row["name"] for row in rows] == [town["name"] for town in towns]
+
+    loads, givers, receivers = Counter(), {}, []
+    for at, (town, row) in enumerate(zip(towns, rows)):
+        served = row["served_mbps"]
+        shares = {tag: int(mbps) for tag, mbps in (share.split(":") for share in row["beams"].split())}
+        assert sum(shares.values()) == served == town["demand_mbps"] - row["short_mbps"], row
+        assert row["below_minimum_mbps"] == max(town["minimum_mbps"] - served, 0), row
+        loads.update(shares)
+        for tag in shares:
+            givers.setdefault(tag, []).append(standing(at, town, served - 1))
+        if row["short_mbps"] > 0:
+            receivers.append((town, standing(at, town, served)))
+
+    # A Mbps that a beam moved to a town that's short would leave its giver worse off than that.
+    for beam in beams:
+        tag = f"{beam['beam']}{beam['band']}"
+        assert loads[tag] == beam["load_mbps"], beam
+        if tag not in givers:
+            continue
+        best_off = max(givers[tag])
+        for town, need in receivers:
+            assert distance_squared(beam, town) > beam["radius_km"] ** 2 or best_off < need, (beam, town)
+
+
 write_inputs()
 towns = parse_table(Path("towns.csv").read_text())
 
 edit_and_save()
 saved = Path("beams.csv").read_text()
 check_rules(towns, parse_table(saved))
+check_report(towns, parse_table(saved))
 
 check_rules(towns, parse_table(stop_while_busy()))
 assert Path("beams.csv").read_text() == saved
