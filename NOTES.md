@@ -34,4 +34,4 @@
 - The box about an outside change takes only `o` and Esc, and Ctrl-C and signals act as they do elsewhere. If it came from quitting, `o` quits once the save has worked, and Esc goes back to the map. If `o` fails, the box stays open.
 - The plan counts as unsaved from when that box opens, or a save fails, until a save succeeds.
 - `q` asks about unsaved changes. Ctrl-C and signals don't, and print the unsaved list to standard output. A signal drops any edit that's still being worked out, and the keys behind it.
-- On a narrow terminal, the top line cuts off very large totals with `…`. The table of beams widens to fit its figures, and the map gives up the room.
+- On a narrow terminal, the top line cuts off very large totals with `…`. The table of beams widens to fit its figures, and the map gives up the room. In the lists of towns, the names give it up.

@@ -8,28 +8,28 @@ A full-screen terminal program for placing wide and narrow satellite beams over 
 │                          ⢀⡀                  ││# Band       Load    Capacity │
 │                      ⢀⠔⠊⠉⠁⠈⠉⠑⠦⡀              ││1  A        1,000       1,000┃│
 │  ⡠⠔⠊⠉⠉●⠒Oviedo○     ○⠁●       ⠈⢆             ││2  A          950       1,000┃│
-│⡠⠋         ⠑⡄  ○    ⢠⠃      ●   ⠸⡀            ││3  A          820       1,000┃│
+│⡠⠋         ⠑⡄  ○León⢠⠃      ●   ⠸⡀            ││3  A          820       1,000┃│
 │⠃    ●      ⠸⡄  ⢀⡠⠴⠒⠺●⢤⡀ 8D     ⢠⠃            ││4  B          790       1,000┃│
 │     5C      ⡇ ⡰⠋ ●  ⠳⡀⠈⢢●    ●⢀⠎   Girona○   ││5  C          870       1,000┃│
 │⡀           ⢠⠃⢰⠁   4B ⠙⠢⣄⡇  ⢀⣠⠔⠁     ⢸2A●⢀⠇   ││6  C        1,000       1,000┃│
 │⠱⡄   ●     ⣠⠋ ⠸●   [1A]⡄ ⡏⠉⠉Tarragona○⠑⠒⠒⠋    ││7  D        1,000       1,000 │
 │ ⠈⠓⠤⣀⣀⣀⣀⣀⠤⠊⠁   ⠳⡀  ⡎ ● ⢸⡜⠁   ○                │╰──────────────────────────────╯
-│      ○Coimbra  ⠈⠒⠤⠼○⠤⠴⠋    ⣠⠤⠒⠒⠒⠦⣄           │╭ Left short: 18 towns ────────╮
-│   ⣀⣀       ○             ⢠⠎    ●  ⠑⡄Palma○   ││Town          Mbps Why        │
-│ ⢠⠎3A⠙⡆   ○Badajoz        ⡏○        ⢸ ○       ││Palma          290 no beam   ┃│
+│      ○Coimbra  ⠈⠒⠤⠼○⠤⠴⠋    ⣠⠤⠒⠒⠒⠦⣄           │╭ Left short: 23 towns ────────╮
+│   ⣀⣀       ○             ⢠⠎    ◐  ⠑⡄Palma○   ││Town          Mbps Why        │
+│ ⢠⠎3A⠙⡆   ○Badajoz        ⡏◐        ⢸ ○       ││Palma          290 no beam   ┃│
 │ ⠘⢄● ⣀⠇                   ⡇   6C◐   ⢸         ││Oviedo         210 no beam   ┃│
-│   ⠉⠉⠁      ⢀⠴⠒⠉⠉⠑●⢄⡀     ⠘⢄  ●    ⡠⠃         ││Granada        160 no beam   ┃│
-│           ⡰⠁       ⠑⡄      ⠑⠢⠤⠤⠤⠔⠊           ││Cádiz          120 beams full │
-│       ○Faro ● 7D    ○Granada                 ││Santander      110 no beam    │
-│           ⡇◐Cádiz ● ⡜   ○Almería             ││Faro           110 no beam    │
-│           ⠘⢆⡀     ⢀⠜                         ││Coimbra        100 no beam    │
-│             ⠉⠒⠒⠒⠒⠊⠁                          ││Almería         90 no beam    │
+│   ⠉⠉⠁      ⢀⠴⠒⠉⠉⠑◐⢄⡀     ⠘⢄  ◐    ⡠⠃         ││Granada        160 no beam    │
+│           ⡰⠁       ⠑⡄      ⠑⠢⠤⠤⠤⠔⠊           ││Santander      110 no beam    │
+│       ○Faro ◐ 7D    ○Granada                 ││Faro           110 no beam    │
+│           ⡇◐      ◐ ⡜   ○Almería             ││Coimbra        100 no beam    │
+│           ⠘⢆⡀     ⢀⠜                         ││Almería         90 no beam    │
+│             ⠉⠒⠒⠒⠒⠊⠁                          ││Tarragona       90 no beam    │
 ╰──────────────────────────────────────────────╯╰──────────────────────────────╯
  Beam 1 at (0, 0), radius 60 km: band A, 1,000 Mbps to 1 town
  n/w add  arrows move  +/- size  Tab next  t towns  s save  q quit  ? more
 ```
 
-A town is `●` if it's fully served, `◐` if partly, and `○` if not at all. `4B` is beam 4 on band B, and `4!` would be beam 4 with no band.
+A town is `●` if it's fully served, `◐` if partly, and `○` if not at all, or `▼` if it's below its minimum. `4B` is beam 4 on band B, and `4!` would be beam 4 with no band.
 
 ## Running it
 
@@ -40,7 +40,7 @@ The second file is the beam list, which `s` saves. Name one that doesn't exist t
 
 | Key | What it does |
 |-|-|
-| `n` `w` | Add a narrow or wide beam over the town that's furthest short |
+| `n` `w` | Add a narrow or wide beam over the first town that's left short |
 | Tab, Shift-Tab | Select a beam |
 | Arrows or `h` `j` `k` `l` | Move it a step, or five with Shift |
 | `+` `-` | Widen or narrow it |
@@ -50,6 +50,29 @@ The second file is the beam list, which `s` saves. Name one that doesn't exist t
 | `t` | List every town with the beams that serve it, in full for the chosen one. There, `n` and `w` add a beam over the chosen town |
 | `u` `r` | Undo or redo |
 | `s` `q` `?` | Save, quit or show the keys |
+
+## Minimums and shortfalls
+
+The town file may have a column `minimum_mbps`, from 0 to the town's demand. A blank cell means 0.
+
+    name,x_km,y_km,demand_mbps,minimum_mbps
+    Ash,0,0,1000,600
+    Birch,1,0,500,
+    Cedar,2,0,100,100
+
+Each town is served what it would get if Mbps were handed out one at a time, each to the worst-off town that can get it without any town getting less. Towns below their minimum are worst off, by the fraction of it that they have. The others go by the fraction that they have of their demand beyond the minimum, and ties go to the town that's earlier in the file. So one beam over these three gives them 800, 250 and 100 if it carries 1,150 Mbps, and 300, 0 and 50 if it carries 350.
+
+The screen counts the towns that are below their minimum, and lists them first. Bands are chosen to meet the most Mbps of the minimums, and then the most demand. A list that's just as it was saved keeps its bands until the next edit, even if minimums were added since.
+
+## The report
+
+`--report` prints the plan that the screen would open with, as CSV with a row for each town. It needs no terminal, writes no file, and exits with 0 whether or not the minimums are met. The beam list has to exist. For the towns above and the beam of 350 Mbps:
+
+    $ tmp/main --report towns.csv beams.csv
+    name,demand_mbps,minimum_mbps,served_mbps,short_mbps,below_minimum_mbps,why,beams
+    Ash,1000,600,300,700,300,beams full,1A:300
+    Birch,500,0,0,500,0,beams full,
+    Cedar,100,100,50,50,50,beams full,1A:50
 
 ## Files
 
@@ -72,13 +95,15 @@ A save first looks at what the file holds. It goes ahead if the file is missing 
 These hold for every plan that the program can make (src/plan.stet). "Inside a spot" and "far enough apart" have definitions of their own (src/geometry_rules.stet), which the code is proved to match exactly.
 - Two beams never share a band if their spots touch, or their edges are closer than the separation. So no place on the map is under two beams of one band, and customers of two such beams are at least the separation apart.
 - A beam goes without a band only if its close neighbors use every one. One that's far enough from all the others always has a band.
-- The plan's list of towns left short has every such town once and no other, with the largest shortfall first.
+- The plan's list of towns left short has every such town once and no other. Those below their minimum come first, by most Mbps below it, and then the others by most Mbps short, with ties in the order of the file.
 
 These are checked every time that demand is divided, since a library's flow solver proposes the division. It's proved that a division which passes the checks keeps these rules, and that no plan skips them. That the solver passes them is only tested. A failed check would cancel the key and report a bug, or stop the program if it were opening the files.
 - A beam without a band serves nobody, and no beam serves a town outside its spot.
 - No beam carries more than its capacity.
 - Served and unserved demand add up exactly to each town's total.
-- With the bands as they are, no other division meets more demand.
+- With the bands as they are, no other division meets more demand. So minimums and fairness never lower the total.
+- However traffic is moved between beams, no town can get more except from a town that one Mbps less would leave worse off than the receiver was. Fractions are compared exactly (src/need.stet, src/service_fairness.stet).
+- A town below its minimum can't get more without leaving another below its own, or further below. So no town keeps more than its minimum at that town's expense.
 - The reason that a plan gives for a shortfall is the true one. "Beams full" means that the town is under a beam with a band, and that every such beam is at its capacity.
 
 These are proved of the steps between plans:
@@ -91,13 +116,15 @@ These are proved of saving (src/saving.stet, src/main.stet):
 - Only one function writes a file. It writes the current plan's list to the file that it's given, and reports success only if the write succeeded.
 - A save reads that file first. It writes just when it finds the file missing or blank, or holding the list that it's about to write, or a text that the program remembers as its own. Otherwise it opens the box. The only other way to write is by `o` in that box.
 - Opening a list, or saving one, makes that the only text that's remembered. A failed save adds the list that it tried to write, and opening the box adds nothing. That no other key changes what's remembered is only tested.
+- With `--report`, the program neither takes over the terminal nor writes a file.
 
 These are only tested:
+- That each town gets just what handing out one Mbps at a time would give it, against a plain model, and that minimums and fairness change no beam's load (src/fair_shares.tests).
 - That every edit looks for better bands, that the search changes them only for the better in each part of the map, and that a beam that's moved into a clash gives way (src/app.tests, src/band_search.tests).
 - That a list opens as it would without its blank rows (src/app.tests).
-- How good the search is. It's of limited length, and may miss the best choice. It matches an exhaustive search on 100 maps of 8 beams, and finds the best bands on large maps that are made of small, separate groups of rivals.
-- What each key asks for, undo, and the text of the screen and the files. The proofs stop at the plan, and don't look at how it's drawn, written or read. After generated keys, the table of beams, the saved list and a plain model have to agree, the list has to open as the same plan, and the plan has to show as unsaved just when quitting would lose something (src/sessions.tests).
+- How good the search is. It's of limited length, and may miss the best choice. It matches an exhaustive search on 100 maps of 8 beams without minimums and 100 with them, and finds the best bands on large maps that are made of small, separate groups of rivals.
+- What each key asks for, undo, and the text of the screen, the report and the files. The proofs stop at the plan, and don't look at how it's drawn, written or read. After generated keys, the table of beams, the saved list and a plain model have to agree, the list has to open as the same plan, and the plan has to show as unsaved just when quitting would lose something (src/sessions.tests).
 - What the box shows and what its keys do. With generated keys, outside changes and disk faults, the file and the screen have to agree with a plain model (src/outside_changes.tests).
 - That a save survives disk faults and power cuts, and that a signal prints the unsaved list even while edits are waiting (src/saving.tests, test/large_plan.py).
 
-An edit took about 20 ms with 2,000 towns and 100 beams, and about a second with 100,000 towns and 2,000 beams (test/large_plan.py). Time and memory grow with the number of beams over each town: 2,000 beams that each covered all of 20,000 towns took 4 s and 2.6 GB.
+With minimums, an edit took about 60 ms with 2,000 towns and 100 beams, and about two seconds with 100,000 towns and 2,000 beams (test/large_plan.py). Time and memory grow with the number of beams over each town: 2,000 beams that each covered all of 20,000 towns took 4 s and 2.6 GB.
