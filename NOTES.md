@@ -1,5 +1,8 @@
 # Notes
 
+## Open question
+- What should happen when pins can't all be kept? The ticket lets a pinned beam be moved or resized, but doesn't say what happens if that brings it too close to another that's pinned to the same band. A wider separation, fewer bands or a list that's typed by hand can do the like. Rules 1 and 11 can't both hold then, unless a pin is dropped without being asked, which would interrupt customers. So for now the edit or the list is refused, and the planner chooses which beam to unpin.
+
 ## Rules that always hold
 1. Beams closer than the chosen separation never share a band.
 2. A beam goes without a band only if its close neighbors use every one.
@@ -7,10 +10,11 @@
 4. No beam carries more than its capacity.
 5. Served and unserved demand add up exactly to each town's total.
 6. With the bands as they are, no other way to divide the towns meets more demand. Minimums and fairness never lower that total.
-7. Only saving writes a file. The saved list has the bands and loads that were on the screen, and opens as the same plan.
+7. Only saving writes a file. The saved list has the bands, pins and loads that were on the screen, and opens as the same plan.
 8. A save never replaces text that the program neither read nor wrote, unless the planner has just said to overwrite it.
 9. No town gets more than its minimum while another is below its own and could have had that capacity.
 10. Moving one Mbps to a town that's short would always leave the giver worse off than the receiver was. Of two towns with equal fractions, the earlier in the file counts as worse off.
+11. A beam's band never changes while it's pinned, and only the planner unpins it.
 
 ## Other rules
 - The separation is measured between the edges of spots.
@@ -21,13 +25,16 @@
 - A new plan has 4 bands and a separation of 50 km. There can be 1 to 26 bands, and their colors repeat after 8.
 - The first beam has 1,000 Mbps, and later ones copy the selected beam's capacity. A narrow beam's radius starts at 3 steps, and a wide one's at 8.
 - A new beam gets the lowest free number, and beams never change their numbers.
-- Beams keep their bands through an edit, unless they clash, or other bands are better. Better bands meet more Mbps of the minimums, then more demand, and then leave fewer beams out. Fairness alone never changes a band. Each trade of bands among neighbors has to gain by itself, so a gain in one place never brings an unrelated loss in another. When a beam is moved or resized into a clash, it's the first to give way.
+- Unpinned beams keep their bands through an edit, unless they clash, or other bands are better. Better bands meet more Mbps of the minimums, then more demand, and then leave fewer beams out. Fairness alone never changes a band. Each trade of bands among neighbors has to gain by itself, so a gain in one place never brings an unrelated loss in another. When a beam is moved or resized into a clash, it's the first to give way, unless it's pinned.
+- Pinning and unpinning look for better bands, as every edit does, so either may change the bands of unpinned beams.
+- An edit that's refused because of pins leaves nothing to undo. If it was a setting, its box stays open.
+- A pin's `*` isn't shown in the list of towns, or among the neighbors that keep a beam from having a band.
 - Each town is served what it would get if Mbps were handed out one at a time, each to the worst-off town that can get it without any town getting less.
 - Minimums and fairness never change a beam's load, only whom it goes to. So a saved list keeps its bands when minimums change, until the next edit.
 - Towns below their minimum are listed first, by most Mbps below it, and then the others by most Mbps short. Ties are in the order of their file.
 - Towns that share a cell of the map show as `▼` if any of them is below its minimum.
 - The report refuses a beam list that's missing, but takes a blank one as a plan with no beams. Its lines end in LF, and names are written unaltered, even one that a spreadsheet would take for a formula. If it can't be written, the exit code is 1.
-- A beam list may be edited by hand, with bands and loads left blank. Loads are always worked out again, and bands that clash are replaced. The plan shows as unsaved whenever a save would change the file from how it was last read or saved, except that a missing or blank file counts as a new plan, and blank rows don't count.
+- A beam list may be edited by hand, with bands and loads left blank. Loads are always worked out again, and unpinned bands that clash are replaced. The plan shows as unsaved whenever a save would change the file from how it was last read or saved, except that a missing or blank file counts as a new plan, and blank rows don't count.
 - A blank row has a cell for every column, and a cell of only spaces counts as empty. Such rows never change the bands that a list opens with, and messages give the file's own line numbers.
 - A beam list with other columns, or a town file with no towns or a bad row, is refused with exit code 1.
 - What a failed save may have left in the file, the old list or the new one, is no outside change. But someone else's text that `o` failed to replace still is one.
