@@ -2,7 +2,7 @@
 // whatever comes out of here, so no rule depends on the search.
 import graph { UnionFind }
 import random
-import ./bands { differ_only_in_bands, settle_bands }
+import ./bands { differ_only_in_bands, pins_fit, settle_bands }
 import ./layout { Band, Beam, Layout }
 import ./market { Market }
 import ./towns { Town, max_mbps }
@@ -34,6 +34,8 @@ type Search {
   minimums: Market,
   band_count: Int,
   neighbors: List<List<Size>>,
+  // The bands that each beam could take, since no neighbor is pinned to them.
+  open_bands: List<List<Band>>,
   // What each beam would carry if it were the only one, counting only the minimums at stake.
   lone_loads: List<Score>,
 }
@@ -43,6 +45,7 @@ type Search {
 // all over the map, so each trade that it finds is judged by itself, and a gain in one place can't
 // pay for a loss in another.
 pub fn improve_bands(towns: [Town], edit layout: Layout) {
+  proved require pins_fit(layout)
   claim differ_only_in_bands(layout, old layout)
 
   settle_bands(edit layout)
@@ -73,9 +76,11 @@ fn Search.take_gains(self, edit layout: Layout, found: [Beam]) {
     // Nothing is gained unless a beam that was left out gets a band.
     if trade.all(at => layout.beams[at].band is not none) { continue }
 
-    // Only the bands are taken, so the claim doesn't depend on what the search does.
+    // Only unpinned beams' bands are taken, so the claim doesn't depend on what the search does.
     var trial = layout
-    for at in trade { trial.beams[at].band = found[at].band }
+    for at in trade {
+      if not trial.beams[at].is_pinned { trial.beams[at].band = found[at].band }
+    }
 
     // Most trades can be refused without the time that a flow takes.
     (before, after) = (layout.beams, trial.beams)
@@ -130,19 +135,29 @@ fn Search.new(towns: [Town], layout: Layout) -> Search {
   // A minimum that's safe without a beam is no reason for that beam to have a band.
   lone_minimums = minimums.lone_loads(layout.beams, minimums.at_stake(layout.beams))
   lone_demand = demand.lone_loads(layout.beams, List.filled(pools.size, true))
+  neighbors =
+    List.filled_by(count, at => positions_where(count, other => layout.are_neighbors(at, other)))
   Search {
     demand,
     minimums,
     band_count: layout.band_count,
-    neighbors: List.filled_by(
-      count,
-      at => positions_where(count, other => layout.are_neighbors(at, other)),
-    ),
+    open_bands: neighbors.map(near => bands_not_pinned(layout, near)),
+    neighbors,
     lone_loads: List.filled_by(count, at => Score {
       minimums: lone_minimums[at],
       demand: lone_demand[at],
     }),
   }
+}
+
+fn bands_not_pinned(layout: Layout, among: [Size]) -> List<Band> {
+  var open = List.filled_by(layout.band_count, band => Band(band))
+  for at in among {
+    beam = layout.beams[at]
+    if beam.is_pinned { open.retain(band => beam.band != some(band)) }
+  }
+
+  open
 }
 
 // Towns that are under the same beams can be served as one, which makes each flow much quicker.
@@ -191,6 +206,11 @@ fn Search.step_count(self, goal: Goal) -> Int {
   min(max_steps_per_beam * beam_count, work_per_goal / (work_to_move + work_to_score))
 }
 
+// Whether this beam has no band, and the pins around it leave one to try for.
+fn Search.can_seek_band(self, beams: [Beam], at: Size) -> Bool {
+  beams[at].band is none and not @open_bands[at].is_empty()
+}
+
 // Returns the best beams that a random walk comes across. The walk may take a step that loses some
 // of the score, but is less and less likely to as it goes on.
 fn Search.anneal(self, goal: Goal, start: [Beam]) -> List<Beam> {
@@ -206,10 +226,19 @@ fn Search.anneal(self, goal: Goal, start: [Beam]) -> List<Beam> {
 
   steps = @step_count(goal)
   for step in 0..steps {
-    left_out = positions_where(current.size, at => current[at].band is none)
+    left_out = positions_where(current.size, at => @can_seek_band(current, at))
     chosen = rng.choice(left_out) else break
     var trial = copy current
-    @seize_band(edit trial, chosen, rng.below(@band_count))
+    @seize_any_band(edit trial, chosen, edit rng)
+
+    // Pins may leave a beam only the bands of neighbors that are worth more, and the walk would
+    // seldom bear that loss. So such a neighbor sometimes takes another's band in the same step.
+    if @open_bands[chosen].size < @band_count and rng.below(2) == 0 {
+      evicted = @neighbors[chosen].filter(
+        near => current[near].band is not none and trial[near].band is none
+      )
+      if rng.choice(evicted) is some(next) { @seize_any_band(edit trial, next, edit rng) }
+    }
 
     trial_merit = @merit(goal, trial)
     (loss, typical_beam) = if trial_merit.0.minimums != merit.0.minimums {
@@ -233,25 +262,30 @@ fn Search.anneal(self, goal: Goal, start: [Beam]) -> List<Beam> {
 fn Search.sweep(self, start: [Beam]) -> List<Beam> {
   var beams = copy start
   for at in 0..beams.size {
-    if beams[at].band is not none { continue }
+    if not @can_seek_band(beams, at) { continue }
     var costs = List.filled(@band_count, Score {})
     for near in @neighbors[at] {
       if beams[near].band is some(band) { costs[band].add(@lone_loads[near]) }
     }
 
-    cheapest = costs.find_min_by(cost => cost) else panic("there's always a band")
+    cheapest = @open_bands[at].min_by(band => costs[band]) else panic("it has an open band")
     if costs[cheapest] < @lone_loads[at] { _ = @evict_for(edit beams, at, cheapest) }
   }
 
   beams
 }
 
-// Gives a beam a band, and returns the neighbors that lost it.
+// Gives a beam one of its open bands, and returns the neighbors that lost it.
 fn Search.evict_for(self, edit beams: List<Beam>, chosen: Size, band: Band) -> List<Size> {
   evicted = @neighbors[chosen].filter(near => beams[near].band == some(band))
   for at in evicted { beams[at].band = none }
   beams[chosen].band = band
   evicted
+}
+
+fn Search.seize_any_band(self, edit beams: List<Beam>, chosen: Size, edit rng: random.Rng) {
+  open = @open_bands[chosen]
+  @seize_band(edit beams, chosen, open[rng.below(open.size)])
 }
 
 // Gives a beam a band at its neighbors' expense. They move to another if they can, and the band

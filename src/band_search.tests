@@ -1,5 +1,5 @@
 import ./plan { Plan }
-import ./samples { SmallBeam, SmallTown, beam, beams_from, layout_of, town, towns_from }
+import ./samples { SmallBeam, SmallTown, beam, beams_from, layout_of, pinned, town, towns_from }
 import ./service { divide_demand }
 
 fn searched(towns: [Town], take layout: Layout) -> Plan {
@@ -158,13 +158,14 @@ test "towns under the same beams may want more together than any one town can" {
   expect search.merit(:most_served, beams).0.demand == 2 * max_mbps + 1
 }
 
-// Tries every way to give bands to the beams from `next` on, which have none.
+// Tries every way to give bands to the beams from `next` on, which have none unless they're pinned.
 fn most_possible(towns: [Town], take layout: Layout, next: Size) -> (Int, Int) {
   if next == layout.beams.size {
     return score_of(towns, divide_demand(towns, layout.beams).served)
   }
 
   var most = most_possible(towns, layout, next + 1)
+  if layout.beams[next].is_pinned { return most }
   for band in 0..layout.band_count {
     if not bands.is_free(layout, next, band) { continue }
     layout.beams[next].band = band
@@ -174,17 +175,36 @@ fn most_possible(towns: [Town], take layout: Layout, next: Size) -> (Int, Int) {
   most
 }
 
-// The search doesn't promise the best answer, so this measures it on a fixed set of maps.
-test "it finds the best bands for a hundred small maps, with minimums and without" {
-  var rng = random.new(each(0..100))
-  has_minimums = each(false, true)
+fn small_map(edit rng: random.Rng, has_minimums: Bool) -> (List<Town>, Layout) {
   towns = List.filled_by(20, _ => {
     (x, y, demand) = (rng.below(100), rng.below(100), rng.below(60))
     random_town(edit rng, x, y, demand, has_minimums)
   })
 
   beams = List.filled_by(8, _ => beam(rng.below(100), rng.below(100), 10 + rng.below(30)))
-  layout = layout_of(beams, 1 + rng.below(3), 5)
+  (towns, layout_of(beams, 1 + rng.below(3), 5))
+}
+
+// The search doesn't promise the best answer, so this measures it on a fixed set of maps.
+test "it finds the best bands for a hundred small maps, with minimums and without" {
+  var rng = random.new(each(0..100))
+  (towns, layout) = small_map(edit rng, each(false, true))
+  expect searched(towns, layout).score() == most_possible(towns, layout, 0)
+}
+
+// Makes this many tries to pin a beam to a band that's free.
+fn pin_some(edit rng: random.Rng, edit layout: Layout, tries: Int) {
+  for _ in 0..tries {
+    (at, band) = (rng.below(layout.beams.size), rng.below(layout.band_count))
+    if bands.is_free(layout, at, band) { layout.beams[at] = pinned(layout.beams[at], band) }
+  }
+}
+
+test "it finds the best bands around the pins on those maps" {
+  var rng = random.new(each(0..100))
+  (towns, unpinned) = small_map(edit rng, each(false, true))
+  var layout = unpinned
+  pin_some(edit rng, edit layout, 3)
   expect searched(towns, layout).score() == most_possible(towns, layout, 0)
 }
 
@@ -198,4 +218,34 @@ test "a minimum that's met anyway doesn't keep a band from a beam that's needed,
   }
 
   expect searched(towns, layout_of(beams, 2, 50)).short_towns.is_empty()
+}
+
+test "a pin outranks minimums and demand" {
+  layout = layout_of([beam(0, 0, 10, 1000), pinned(beam(40, 0, 10, each(0, 1000)), 0)], 1, 50)
+  expect searched([town(0, 0, 900, minimum: each(0, 600)), town(40, 0, 200)], layout).layout
+    == layout
+}
+
+// On each island, the last beam would rather take the idle beam's band, but that one is pinned.
+test "a beam takes the cheapest band that isn't pinned, on a large map" {
+  var towns = List<Town>(), beams = List<Beam>()
+  for island in 0..600 {
+    (x, y) = (island % 30 * 200, island / 30 * 200)
+    towns += [town(x + 10, y, 10), town(x + 20, y, 90)]
+    beams += [pinned(beam(x, y, 1), 0), beam(x + 10, y, 1, band: 1), beam(x + 20, y, 1)]
+  }
+
+  expect searched(towns, layout_of(beams, 2, 50)).service.served.sum() == 600 * 90
+}
+
+// The pin leaves beam 2 only band A. Beam 3 has that, and has to move to the band of beam 4.
+test "a valuable beam moves to another band, to make room for one beside a pin" {
+  beams = [
+    pinned(beam(0, 0, 1), 1),
+    beam(40, 0, 1),
+    beam(70, 0, 1, 100_000, band: 0),
+    beam(80, 0, 1, band: 1),
+  ]
+  towns = [town(40, 0, 90), town(70, 0, 100_000), town(80, 0, 10)]
+  expect searched(towns, layout_of(beams, 2, 50)).service.loads == [0, 90, 100_000, 0]
 }

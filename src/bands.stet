@@ -30,6 +30,26 @@ spec fn is_blocked(layout: Layout, at: Int, band: Int) -> Bool {
   }
 }
 
+// Every pinned beam can keep its band, once the unpinned ones have given way.
+pub spec fn pins_fit(layout: Layout) -> Bool {
+  every at, beam in layout.beams {
+    if beam.is_pinned and beam.band is some(band) {
+      band < layout.band_count and not is_blocked_by_pin(layout, at, band)
+    }
+  }
+}
+
+spec fn is_blocked_by_pin(layout: Layout, at: Int, band: Int) -> Bool {
+  any other, beam in layout.beams {
+    other != at
+      and beam.is_pinned
+      and beam.band is some(used)
+      and used == band
+      and not are_far_enough(layout.beams[at].spot, beam.spot, layout.separation)
+  }
+}
+
+// They have the same pins, and only the bands of unpinned beams may differ.
 pub spec fn differ_only_in_bands(a: Layout, b: Layout) -> Bool {
   a.band_count == b.band_count
     and a.separation == b.separation
@@ -38,6 +58,8 @@ pub spec fn differ_only_in_bands(a: Layout, b: Layout) -> Bool {
       beam.number == b.beams[at].number
         and beam.spot == b.beams[at].spot
         and beam.capacity == b.beams[at].capacity
+        and beam.is_pinned == b.beams[at].is_pinned
+        and (beam.band == b.beams[at].band or not beam.is_pinned)
     }
 }
 
@@ -84,8 +106,9 @@ fn first_free(layout: Layout, at: Size) -> Band? {
   none
 }
 
-// Makes any layout follow the rules. Beams keep the bands that they have, unless those clash.
+// Makes a layout follow the rules. Beams keep the bands that they have, unless those clash.
 pub fn settle_bands(edit layout: Layout) {
+  proved require pins_fit(layout)
   claim has_no_clash(layout), wastes_no_band(layout)
   claim differ_only_in_bands(layout, old layout), keeps_clear_bands(layout, old layout)
   claim if has_no_clash(old layout) and wastes_no_band(old layout) { layout == old layout }
@@ -94,13 +117,15 @@ pub fn settle_bands(edit layout: Layout) {
   hand_out_free_bands(edit layout)
 }
 
-// Of two beams that clash, the later one gives way.
+// Of two beams that clash, the later one gives way, unless it's pinned.
 fn drop_clashes(edit layout: Layout) {
+  proved require pins_fit(layout)
   claim has_no_clash(layout)
   claim differ_only_in_bands(layout, old layout), keeps_clear_bands(layout, old layout)
   claim if has_no_clash(old layout) { layout == old layout }
 
   for at in reverse 0..layout.beams.size {
+    if layout.beams[at].is_pinned { continue }
     band = layout.beams[at].band else continue
     if band >= layout.band_count or not is_free(layout, at, band) { layout.beams[at].band = none }
   }

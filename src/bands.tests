@@ -1,4 +1,4 @@
-import ./samples { beam, layout_of }
+import ./samples { beam, layout_of, pinned }
 
 fn settled(beams: [Beam], band_count: Int, separation: Int = 0) -> List<Band?> {
   var layout = layout_of(beams, band_count, separation)
@@ -26,3 +26,9 @@ test "a band that no longer exists is replaced" {
 }
 
 test "a layout may have no beams" { expect settled([], 1).is_empty() }
+
+test "an unpinned beam gives way to a pinned one, even if it's the earlier" {
+  beams = [beam(0, 0, 5, band: 0), pinned(beam(1, 0, 5), 0)]
+  expect settled(beams, 2) == [some(1), some(0)]
+  expect settled(beams, 1) == [none, some(0)]
+}

@@ -18,7 +18,7 @@ test "a list reads back as the plan that was saved" (
 ) {
   towns = Frozen.of(towns_from(drawn_towns))
   var beams = beams_from(drawn_beams)
-  if any_beam is some(last) { beams.push(last) }
+  if any_beam is some(last) { beams.push(Beam { ..last, is_pinned: false }) }
   saved = Plan(towns, layout_of(beams, band_count, separation))
   expect Plan(towns, parse_beam_list(format_beam_list(saved))) == saved
 }

@@ -9,7 +9,14 @@ pub type Band = Int where 0 <= it < max_bands
 pub type BandCount = Int where 1 <= it <= max_bands
 pub type BeamNumber = Int where it >= 1
 
-pub data Beam { number: BeamNumber, spot: Spot, capacity: Mbps, band: Band? = none }
+// A beam that's pinned stays on its band.
+pub data Beam {
+  number: BeamNumber,
+  spot: Spot,
+  capacity: Mbps,
+  band: Band? = none,
+  is_pinned: Bool = false,
+} where band is not none or not is_pinned
 
 pub data Layout { beams: List<Beam> = [], band_count: BandCount = 4, separation: Separation = 50 }
 

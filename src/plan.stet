@@ -1,7 +1,7 @@
 // A layout with its bands settled and its towns divided. The screen and the beam list both come
 // from a Plan, and there's no way to make one that breaks a rule.
 import ./bands {
-  differ_only_in_bands, has_no_clash, keeps_clear_bands, settle_bands, wastes_no_band,
+  differ_only_in_bands, has_no_clash, keeps_clear_bands, pins_fit, settle_bands, wastes_no_band,
 }
 import ./geometry {
   Point, are_far_enough, is_at_least, is_inside, overlap_is_too_close, separation_is_between_edges,
@@ -46,6 +46,7 @@ spec fn is_listed_before(a: Int, b: Int, service: Service, towns: [Town]) -> Boo
 }
 
 pub fn Plan.new(take towns: Frozen<List<Town>>, wanted: Layout) -> Plan {
+  proved require pins_fit(wanted)
   claim result.towns == towns, differ_only_in_bands(result.layout, wanted)
   claim keeps_clear_bands(result.layout, wanted)
 

@@ -13,6 +13,8 @@ pub fn beam(
   Beam { number: 1, spot: Spot { center: Point { x, y }, radius }, capacity, band }
 }
 
+pub fn pinned(beam: Beam, band: Band) -> Beam { Beam { ..beam, band, is_pinned: true } }
+
 // Numbers the beams in order.
 pub fn layout_of(beams: [Beam], band_count: Int, separation: Int = 0) -> Layout {
   Layout {
