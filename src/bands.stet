@@ -1,6 +1,6 @@
 // The rules for sharing bands.
 import ./geometry { are_far_enough }
-import ./layout { Band, Beam, Layout }
+import ./layout { Band, Beam, BeamNumber, Layout, band_name }
 
 // Beams that are too close never share a band, and every band that's in use exists.
 pub spec fn has_no_clash(layout: Layout) -> Bool {
@@ -75,6 +75,37 @@ pub spec fn keeps_clear_bands(after: Layout, before: Layout) -> Bool {
   after.beams.size == before.beams.size and every at, beam in before.beams {
     if has_clear_band(before, at) { after.beams[at].band == beam.band }
   }
+}
+
+// Why a layout's pins can't all be kept.
+pub type PinConflict = missing_band(BeamNumber, Band) | too_close(BeamNumber, BeamNumber, Band)
+
+pub PinConflict is Shown {
+  fn text(self) -> LogLine {
+    match self {
+      :missing_band(number, band) =>
+        "beam {number} is pinned to {band_name(band)}, so there have to be {band + 1} bands or more"
+      :too_close(first, second, band) =>
+        "beams {first} and {second} are both pinned to {band_name(band)}, and would be too close"
+    }
+  }
+}
+
+pub fn find_pin_conflict(layout: Layout) -> PinConflict? {
+  claim (result is none) == pins_fit(layout)
+
+  for at, beam in layout.beams {
+    if not beam.is_pinned { continue }
+    band = beam.band else panic("a pinned beam has a band")
+    if band >= layout.band_count { return :missing_band(beam.number, band) }
+    for near, other in layout.beams {
+      if other.is_pinned and other.band == some(band) and layout.are_neighbors(at, near) {
+        return :too_close(beam.number, other.number, band)
+      }
+    }
+  }
+
+  none
 }
 
 // Whether no neighbor of this beam uses the band.

@@ -2,8 +2,9 @@
 // count and the separation, so that it stays one plain table. With no beams, those two have a row
 // to themselves, unless they're a new plan's.
 import csv
+import ./bands { PinConflict, find_pin_conflict, pins_fit }
 import ./geometry { Coordinate, Point, Radius, Separation, Spot }
-import ./layout { Band, BandCount, Beam, BeamNumber, Layout, band_name, parse_band }
+import ./layout { Band, BandCount, Beam, BeamNumber, Layout, band_name, parse_band, pin_mark }
 import ./plan { Plan }
 import ./towns { Mbps }
 
@@ -32,6 +33,7 @@ pub type Problem =
   | repeated_beam(BeamNumber)
   | bad_band(BeamNumber)
   | settings_differ(BeamNumber)
+  | pin_conflict(PinConflict)
 
 pub Problem is Shown {
   fn text(self) -> LogLine {
@@ -41,6 +43,7 @@ pub Problem is Shown {
       :bad_band(number) => "beam {number} needs a letter or \"none\" as its band"
       :settings_differ(number) =>
         "beam {number} has a different band_count or separation_km from the first row"
+      :pin_conflict(conflict) => "{conflict}"
     }
   }
 }
@@ -64,7 +67,7 @@ pub fn format_beam_list(plan: Plan) -> Text {
       y_km: beam.spot.center.y,
       radius_km: beam.spot.radius,
       capacity_mbps: beam.capacity,
-      band: if beam.band is some(band) { band_name(band) } else { no_band },
+      band: if beam.band is some(band) { band_name(band) + beam.mark() } else { no_band },
       load_mbps: plan.service.loads[at],
       band_count: plan.layout.band_count,
       separation_km: plan.layout.separation,
@@ -80,6 +83,8 @@ pub fn format_beam_list(plan: Plan) -> Text {
 // next save would drop it. That also keeps some other table, such as the towns, from being
 // overwritten.
 pub fn parse_beam_list(text: Str) -> Layout {
+  claim if succeeds { pins_fit(result) }
+
   var layout = Layout {}
   if text.is_blank() { return layout }
 
@@ -109,9 +114,11 @@ pub fn parse_beam_list(text: Str) -> Layout {
       spot: Spot { center: Point { x: row.x_km, y: row.y_km }, radius: row.radius_km },
       capacity: row.capacity_mbps,
       band: row.read_band(),
+      is_pinned: row.band.ends_with(pin_mark),
     })
   }
 
+  if find_pin_conflict(layout) is some(conflict) { fail Problem.pin_conflict(conflict) }
   layout
 }
 
@@ -137,5 +144,5 @@ pub fn without_blank_rows(text: Str) -> Text {
 
 fn Row.read_band(self) -> Band? {
   if @band.is_empty() or @band == no_band { return none }
-  some(parse_band(@band) else fail Problem.bad_band(@beam))
+  some(parse_band(@band.strip_suffix(pin_mark) else @band) else fail Problem.bad_band(@beam))
 }

@@ -1,4 +1,6 @@
-import ./samples { SmallBeam, SmallTown, beam, beams_from, layout_of, town, towns_from }
+import ./samples {
+  SmallBeam, SmallTown, beam, beams_from, layout_of, pinned, town, towns_from, with_pins,
+}
 
 const header = "beam,x_km,y_km,radius_km,capacity_mbps,band,load_mbps,band_count,separation_km\n"
 
@@ -15,11 +17,13 @@ test "a list reads back as the plan that was saved" (
   any_beam: Beam?,
   band_count: BandCount,
   separation: Separation,
+  pins: List<Bool>,
 ) {
   towns = Frozen.of(towns_from(drawn_towns))
   var beams = beams_from(drawn_beams)
   if any_beam is some(last) { beams.push(Beam { ..last, is_pinned: false }) }
-  saved = Plan(towns, layout_of(beams, band_count, separation))
+  unpinned = Plan(towns, layout_of(beams, band_count, separation))
+  saved = Plan(towns, with_pins(unpinned.layout, pins))
   expect Plan(towns, parse_beam_list(format_beam_list(saved))) == saved
 }
 
@@ -83,4 +87,28 @@ test "any other table is refused, even if it has no rows" {
     each("shopping list", "name,x_km,y_km,demand_mbps\n")
   ) fails Problem.wrong_columns
   expect parse_beam_list("note,{header}") fails Problem.wrong_columns
+}
+
+test "a pinned beam's band has a star, after a letter in either case" {
+  layout = layout_of([pinned(beam(0, 0, 5), 2), beam(9, 0, 5, band: 0)], 3, 9)
+  list = "{header}1,0,0,5,100,C*,0,3,9\n2,9,0,5,100,A,0,3,9\n"
+  expect format_beam_list(Plan(Frozen.of([]), layout)) == list
+  expect parse_beam_list(list.replace("C*", each("C*", "c*", " C* ", "\"C*\""))) == layout
+}
+
+test "a star anywhere else is a bad band" {
+  band = each("*", "**", "none*", "*A", "A**", "*A*", "A *", "AB*", "A*B", "1*", "é*")
+  expect parse_beam_list("{header}1,0,0,5,100,{band},0,3,9") fails Problem.bad_band(1)
+}
+
+test "a list is refused if its pins can't all be kept" {
+  first = "{header}7,0,0,5,100,B*,,3,9\n"
+  expect parse_beam_list("{first}2,18,0,5,100,b*,,3,9") fails Problem.pin_conflict(
+    :too_close(7, 2, 1)
+  )
+  expect parse_beam_list("{first}2,500,0,5,100,D*,,3,9") fails Problem.pin_conflict(
+    :missing_band(2, 3)
+  )
+  (x, band) = each((19, "B*"), (18, "C*"), (18, "B"), (18, "D"))
+  expect parse_beam_list("{first}2,{x},0,5,100,{band},,3,9").beams.size == 2
 }

@@ -35,6 +35,13 @@ pub fn parse_band(name: Str) -> Band? {
   Band.of(Int(letter) - 'A')
 }
 
+// Follows the letter of a band that its beam is pinned to.
+pub const pin_mark = "*"
+
+pub fn Beam.mark(self) -> Str {
+  if @is_pinned { pin_mark } else { "" }
+}
+
 // The beam's number and band, such as 3B, or 3! if it has no band.
 pub fn Beam.tag(self) -> Text {
   if @band is some(band) { "{@number}{band_name(band)}" } else { "{@number}!" }

@@ -254,3 +254,35 @@ test "the report takes a blank beam list as a plan with no beams" {
   expect run_report() == 0
   expect Stdout.out == "{report_header}Ash,700,0,0,700,0,no beam,\nBirch,40,0,0,40,0,no beam,\n"
 }
+
+test "a list with a bad star, or pins that can't be kept, is refused with or without the report" {
+  (first, second, message) = each(
+    (each("*", "none*", "*A", "A**"), "", "beam 1 needs a letter"),
+    ("A*", "a*", "beams 1 and 2 are both pinned to A, and would be too close"),
+    ("A", "E*", "beam 2 is pinned to E, so there have to be 5 bands or more"),
+  )
+  list = "{list_header}1,0,0,10,1000,{first},,4,50\n2,40,0,10,1000,{second},,4,50\n"
+  Fs.files["beams.csv"] = copy list.bytes
+  exit_code = if each(true, false) { run_report() } else { run_with_keys("sq") }
+  expect exit_code == 1 and was_logged(message)
+  expect Stdout.out == "" and Fs.files["beams.csv"] == list
+}
+
+const typed_pin = "{list_header}1,0,0,10,1000,A,,1,50\n2,40,0,10,1000,a*,,1,50\n"
+const saved_pin = "{list_header}1,0,0,10,1000,none,0,1,50\n2,40,0,10,1000,A*,200,1,50\n"
+const rival_towns = "{promising_header}Ash,0,0,900,600\nBirch,40,0,200,\n"
+
+test "a pin that's typed by hand outranks a minimum, and is saved" {
+  list = each(typed_pin, saved_pin)
+  Fs.files["towns.csv"] = copy rival_towns.bytes
+  Fs.files["beams.csv"] = copy list.bytes
+  expect run_with_keys("sq") == 0 and Fs.files["beams.csv"] == saved_pin
+}
+
+test "the report follows the pins, and has no star" {
+  Fs.files["towns.csv"] = copy rival_towns.bytes
+  Fs.files["beams.csv"] = copy each(typed_pin, saved_pin).bytes
+  expect run_report() == 0
+  expect Stdout.out
+    == "{report_header}Ash,900,600,0,900,600,no band,\nBirch,200,0,200,0,0,,2A:200\n"
+}

@@ -24,6 +24,15 @@ pub fn layout_of(beams: [Beam], band_count: Int, separation: Int = 0) -> Layout 
   }
 }
 
+// Pins the beams that are marked, if they have a band.
+pub fn with_pins(take layout: Layout, pins: [Bool]) -> Layout {
+  for at, is_pinned in pins.first_items(layout.beams.size) {
+    if layout.beams[at].band is not none { layout.beams[at].is_pinned = is_pinned }
+  }
+
+  layout
+}
+
 pub fn town(
   x: Coordinate,
   y: Coordinate,
