@@ -2,7 +2,7 @@
 // or of files.
 import cores
 import ./band_search { improve_bands }
-import ./bands { differ_only_in_bands, is_free }
+import ./bands { PinConflict, differ_only_in_bands, find_pin_conflict, is_free, pins_fit }
 import ./beam_list { format_beam_list, parse_beam_list, without_blank_rows }
 import ./geometry { Spot }
 import ./layout { Beam, Layout }
@@ -48,7 +48,8 @@ pub type App {
   undone: List<Frozen<Snapshot>> = [],
 }
 
-data Snapshot { layout: Layout, selected: Size }
+type Snapshot { layout: Layout, selected: Size }
+  claim pins_fit(@layout)
 
 // A list that's just as it was saved, apart from blank rows, keeps its bands. If it was edited by
 // hand, or the towns now put other loads on it, better bands are looked for.
@@ -108,6 +109,8 @@ pub fn App.zoom_out(edit self) {
 // Every edit goes through here. A large plan takes a while, so it's worked out on another thread.
 // A signal can then drop the edit at once, which leaves main time to print the unsaved list.
 fn App.replan(edit self, take layout: Layout, selected: Size) {
+  proved require pins_fit(layout)
+
   // Unless the edit is dropped, the beams end up just where the planner put them.
   claim @plan.towns == old @plan.towns
   claim @plan == old @plan or differ_only_in_bands(@plan.layout, old layout)
@@ -121,6 +124,7 @@ fn App.replan(edit self, take layout: Layout, selected: Size) {
 }
 
 fn plan_with_search(towns: Frozen<List<Town>>, wanted: Layout) -> Plan {
+  proved require pins_fit(wanted)
   claim result.towns == towns, differ_only_in_bands(result.layout, wanted)
 
   var layout = wanted
@@ -160,18 +164,32 @@ pub fn App.resize_beam(edit self, steps: Int) {
   @reshape(spot)
 }
 
-// A beam that comes too close to another on its band is the one that has to find a new band.
+// A beam that comes too close to another on its band is the one that has to find a new band,
+// unless it's pinned.
 fn App.reshape(edit self, spot: Spot) {
   var layout = @plan.layout
   layout.beams[@selected].spot = spot
-  if layout.beams[@selected].band is some(band) and not is_free(layout, @selected, band) {
+  if find_pin_conflict(layout) is some(conflict) { return @refuse(conflict) }
+  beam = layout.beams[@selected]
+  if not beam.is_pinned and beam.band is some(band) and not is_free(layout, @selected, band) {
     layout.beams[@selected].band = none
   }
 
   @replan(layout, @selected)
 }
 
+pub fn App.toggle_pin(edit self) {
+  beam = @selected_beam() else return
+  if beam.band is none { return @warn("There's no band to pin.") }
+  var layout = @plan.layout
+  layout.beams[@selected].is_pinned = not beam.is_pinned
+  @replan(layout, @selected)
+}
+
 fn App.warn(edit self, warning: Str) { @warning = warning }
+
+// Only the planner may choose which pin to give up.
+fn App.refuse(edit self, conflict: PinConflict) { @warn("Not changed: {conflict}.") }
 
 pub fn App.undo(edit self) {
   earlier = copy @past.last() else return @warn("There's nothing to undo.")
@@ -217,6 +235,7 @@ pub fn App.enter_setting(edit self, setting: Setting) {
     else return @warn("Type a whole number from {setting.low} to {setting.high.with_commas()}.")
   var layout = @plan.layout
   setting.set_in(edit layout, @selected, value)
+  if find_pin_conflict(layout) is some(conflict) { return @refuse(conflict) }
   @replan(layout, @selected)
   @close_dialog()
 }

@@ -78,7 +78,7 @@ test "the last row needs no line ending, whether or not it's the blank one" {
   expect_to_open_alike(two_towns, with_blank_rows(list, [(0, :commas)]).trim_end(), list.trim_end())
 }
 
-type Edit = add | remove | move | resize | set_capacity | set_separation
+type Edit = add | remove | move | resize | set_capacity | set_separation | pin
 
 fn App.make(edit self, change: Edit) {
   @typed = "7"
@@ -89,6 +89,7 @@ fn App.make(edit self, change: Edit) {
     :resize => @resize_beam(1)
     :set_capacity => @enter_setting(:capacity)
     :set_separation => @enter_setting(:separation)
+    :pin => @toggle_pin()
   }
 }
 

@@ -48,6 +48,7 @@ const key_guide: List<(Text, Text)> = [
   ("arrows hjkl", "move it a step (Shift: five steps)"),
   ("+ -", "widen or narrow it"),
   ("c", "set its capacity"),
+  ("p", "pin it to its band, or unpin it"),
   ("x", "remove it"),
   ("b", "set the number of bands"),
   ("g", "set the separation, or gap, needed to share a band"),
@@ -72,7 +73,7 @@ pub fn help_dialog(edit app: App) {
       for supply in Supply.all { ui.label("{supply.mark} {supply.meaning}") }
     })
 
-    ui.label("3B beam 3, on band B   3! no band   [3B] selected")
+    ui.label("3B beam 3, on band B   3B* pinned   3! no band   [3B] selected")
     ui.label("Esc close", style: panels.muted)
     if ui.is_pressed(:escape) or ui.is_pressed(:char('?')) or ui.is_pressed(:char('q')) {
       app.close_dialog()

@@ -31,3 +31,19 @@ test "with every capacity at 600, each covered town gets more than half of its d
     plan.towns.value.filter(town => plan.layout.beams.any(beam => beam.spot.covers(town.place)))
   expect covered.size == 21 and covered.all(town => 2 * served(app, town.name) > town.demand)
 }
+
+test "a pin changes only its own cell of the list, and keeps beam 5 on C as beams are added" {
+  var app = App(parse_towns(town_file), beam_file)
+  expect app.plan.layout.beams.all(beam => not beam.is_pinned)
+  app.select_next(4)
+  is_pinned = each(true, false)
+  if is_pinned {
+    app.toggle_pin()
+    expect app.has_unsaved_changes() and app.plan.service.served.sum() == 7220
+    expect format_beam_list(app.plan.value) == beam_file.replace(",C,870,", ",C*,870,")
+  }
+
+  for _ in 0..2 { app.add_beam(:wide, app.neediest_town()) }
+  fifth = app.plan.layout.beams[4]
+  expect fifth.tag() + fifth.mark() == if is_pinned { "5C*" } else { "5D" }
+}

@@ -37,6 +37,7 @@ pub fn handle_key(edit app: App, event: Event, path: Path) -> Bool {
     :char('+' | '=') => app.resize_beam(1)
     :char('-') => app.resize_beam(-1)
     :char('x') | :delete => app.remove_beam()
+    :char('p') => app.toggle_pin()
     :char('c') => app.open_dialog(:setting(:capacity))
     :char('b') => app.open_dialog(:setting(:band_count))
     :char('g') => app.open_dialog(:setting(:separation))

@@ -139,7 +139,8 @@ fn braille(dots: u8) -> Char {
 
 // Only the selected beam's label may hide a town, and only if there's nowhere else for it.
 fn Picture.label_beam(edit self, edit frame: Frame, beam: Beam, is_selected: Bool) {
-  label = if is_selected { "[{beam.tag()}]" } else { beam.tag() }
+  tag = beam.tag() + beam.mark()
+  label = if is_selected { "[{tag}]" } else { tag }
   style = palette.band_badge(beam.band)
   (center, middle) = @viewport.cell_at(beam.spot.center)
   column = center - label.size / 2

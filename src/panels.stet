@@ -75,7 +75,7 @@ pub fn beam_table(plan: Plan, selected: Size) {
       match column {
         0 => ui.label("{beam.number}", align: :right)
         1 => if beam.band is some(band) {
-          ui.label(" {band_name(band)} ", style: band_badge(band))
+          ui.label(" {band_name(band)}{beam.mark()}".pad_end(3), style: band_badge(band))
         } else {
           ui.label("none", style: alarm)
         }
@@ -126,9 +126,9 @@ pub fn beam_details(plan: Plan, selected: Size) {
     else return ui.label("{place}: no band, too close to {blockers(plan, selected)}", style: alarm)
   load = plan.service.loads[selected].with_commas()
   town_count = plan.service.shares.count(share => share.beam == selected)
-  ui.label(
-    "{place}: band {band_name(band)}, {load} Mbps to {town_count.with_noun("town", "towns")}"
-  )
+  pinned = if beam.is_pinned { ", pinned" } else { "" }
+  towns = town_count.with_noun("town", "towns")
+  ui.label("{place}: band {band_name(band)}{pinned}, {load} Mbps to {towns}")
 }
 
 // The neighbors that hold the bands that this beam could otherwise use.

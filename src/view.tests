@@ -115,7 +115,7 @@ test "there's nothing to undo at the start, or to redo after an edit" {
 }
 
 test "any edits can be undone and redone, with the same bands and loads" (choices: List<u8>) {
-  edits = "nwhjklHJKL+-x\tzZ".char_list()
+  edits = "nwhjklHJKL+-xp\tzZ".char_list()
   typed = choices.first_items(12).map(choice => "{edits[choice % edits.size]}")
   var app = sample_app()
   _ = press(edit app, typed.join(""))
@@ -253,7 +253,7 @@ test "no keys break the screen, on any map" (
   choices: List<u8>,
   columns: u8,
 ) {
-  every_key = "nwhjklHJKL+-x\tzZcbg0139\r\x1btur?sqo".char_list()
+  every_key = "nwhjklHJKL+-xp\tzZcbg0139\r\x1btur?sqo".char_list()
   var app = App([first] + others, "")
   for choice in choices.first_items(20) {
     _ = press(edit app, "{every_key[choice % every_key.size]}", (Int(columns) / 3, 12))
