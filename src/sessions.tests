@@ -27,6 +27,7 @@ table Action   | keys: Str {
   go_east      | "l"
   go_far_south | "J"
   widen        | "+"
+  pin          | "p"
   cut_capacity | "c300\r"
   two_bands    | "b2\r"
   no_gap       | "g0\r"
@@ -35,9 +36,9 @@ table Action   | keys: Str {
   redo         | "r"
 }
 
-data ModelBeam { number: Int, x: Int, y: Int, radius: Int, capacity: Int }
+data ModelBeam { number: Int, x: Int, y: Int, radius: Int, capacity: Int, pin: Text? = none }
 
-// What the planner has asked for. The bands and loads are the program's to choose.
+// What the planner has asked for. The loads and unpinned bands are the program's to choose.
 data Wishes {
   beams: List<ModelBeam> = [],
   selected: Int = 0,
@@ -55,7 +56,22 @@ fn Wishes.add(edit self, neediest: Town, radius: Int) {
   @selected = @beams.size - 1
 }
 
-fn Model.apply(edit self, action: Action, neediest: Town) {
+fn Wishes.can_keep_pins(self) -> Bool {
+  for at, a in @beams {
+    band = a.pin else continue
+    if not "ABCD"[..@band_count].contains(band) { return false }
+    for b in @beams[..at].filter(earlier => earlier.pin == a.pin) {
+      apart = F64((a.x - b.x).pow(2) + (a.y - b.y).pow(2)).sqrt()
+      gap = apart - F64(a.radius + b.radius)
+      if gap <= 0.0 or gap < F64(@separation) { return false }
+    }
+  }
+
+  true
+}
+
+// `shown` is the screen's table of beams before the action.
+fn Model.apply(edit self, action: Action, neediest: Town, shown: [List<Text>]) {
   var next = @now
   (at, count) = (next.selected, next.beams.size)
   match action {
@@ -68,6 +84,9 @@ fn Model.apply(edit self, action: Action, neediest: Town) {
     :go_east => if count > 0 { next.beams[at].x += 10 }
     :go_far_south => if count > 0 { next.beams[at].y -= 50 }
     :widen => if count > 0 { next.beams[at].radius += 10 }
+    :pin => if count > 0 and shown[at][1] != "none" {
+      next.beams[at].pin = if next.beams[at].pin is none { some(shown[at][1]) } else { none }
+    }
     :cut_capacity => if count > 0 { next.beams[at].capacity = 300 }
     :two_bands => next.band_count = 2
     :no_gap => next.separation = 0
@@ -86,7 +105,7 @@ fn Model.apply(edit self, action: Action, neediest: Town) {
     }
   }
 
-  if next == @now { return }
+  if next == @now or not next.can_keep_pins() { return }
   @past.push(replace(edit @now, next))
   @undone.clear()
 }
@@ -111,11 +130,12 @@ fn press(edit app: App, keys: Str) -> List<List<Text>> {
 
 fn play(actions: [Action]) {
   run_as_written()
-  var app = App(villages, ""), model = Model {}
+  var app = App(villages, ""), model = Model {}, shown = List<List<Text>>()
   for action in actions {
-    model.apply(action, villages[app.neediest_town()])
+    model.apply(action, villages[app.neediest_town()], shown)
     on_disk = Fs.files
-    shown = press(edit app, action.keys)
+    _ = press(edit app, action.keys)
+    shown = press(edit app, "\x1b")  // A setting that's refused leaves its box open.
     expect Fs.files == on_disk and app.selected == model.now.selected
 
     // The planner is warned just when quitting would lose something.
@@ -133,6 +153,7 @@ fn play(actions: [Action]) {
 
     for at, beam in model.now.beams {
       (band, load) = (shown[at][1], shown[at][2])
+      expect if beam.pin is some(pin) { band == "{pin}*" } else { not band.contains("*") }
       expect shown[at] == ["{beam.number}", band, load, "{beam.capacity}"]
       expect saved.lines()[at + 1]
         == "{beam.number},{beam.x},{beam.y},{beam.radius},{beam.capacity},{band},{load},"
@@ -161,4 +182,18 @@ test "they agree when beams are removed from the middle, and their numbers used 
 
 test "they agree with no beams at all" {
   play([each(Action.all), :add_narrow, :remove, :undo, :undo, :redo])
+}
+
+// Every beam that has a band is pinned, and some that are far apart share one.
+test "they agree after any keys on a plan that's full of pins" (actions: List<Action>) {
+  var pinning = List<Action>()
+  for _ in 0..6 { pinning += [:add_narrow, :pin] }
+  play(pinning + actions.first_items(12))
+}
+
+test "they agree when an edit is refused because of pins" {
+  // Beams 1 and 2 end up pinned to A, with 10 km more than the separation between their edges.
+  first: List<Action> = [:add_narrow, :pin, :go_far_south, :go_far_south, :go_far_south]
+  second: List<Action> = [:add_narrow, :pin, :widen, :widen, :widen]
+  play(first + second + [each(:widen, :go_far_south, :widest_gap), each(Action.all)])
 }
