@@ -106,10 +106,20 @@ pub fn App.zoom_out(edit self) {
   if @zoom > 0 { @zoom -= 1 }
 }
 
+// No beam is pinned to a band that it didn't already have.
+spec fn retunes_no_pin(after: Layout, before: Layout) -> Bool {
+  every beam in after.beams {
+    if beam.is_pinned {
+      any earlier in before.beams { earlier.number == beam.number and earlier.band == beam.band }
+    }
+  }
+}
+
 // Every edit goes through here. A large plan takes a while, so it's worked out on another thread.
 // A signal can then drop the edit at once, which leaves main time to print the unsaved list.
 fn App.replan(edit self, take layout: Layout, selected: Size) {
-  proved require pins_fit(layout)
+  proved require pins_fit(layout), retunes_no_pin(layout, @plan.layout)
+  claim retunes_no_pin(@plan.layout, old @plan.layout)
 
   // Unless the edit is dropped, the beams end up just where the planner put them.
   claim @plan.towns == old @plan.towns

@@ -156,6 +156,19 @@ fn drop_clashes(edit layout: Layout) {
   claim if has_no_clash(old layout) { layout == old layout }
 
   for at in reverse 0..layout.beams.size {
+    invariant differ_only_in_bands(layout, old layout), pins_fit(layout)
+    invariant every done in at..layout.beams.size {
+      layout.beams[done].is_pinned
+        or layout.beams[done].band is none
+        or has_clear_band(layout, done)
+    }
+
+    invariant every other, beam in layout.beams {
+      beam.band is none or beam.band == (old layout).beams[other].band
+    }
+
+    invariant keeps_clear_bands(layout, old layout)
+
     if layout.beams[at].is_pinned { continue }
     band = layout.beams[at].band else continue
     if band >= layout.band_count or not is_free(layout, at, band) { layout.beams[at].band = none }
