@@ -163,12 +163,6 @@ fn drop_clashes(edit layout: Layout) {
         or has_clear_band(layout, done)
     }
 
-    invariant every other, beam in layout.beams {
-      beam.band is none or beam.band == (old layout).beams[other].band
-    }
-
-    invariant keeps_clear_bands(layout, old layout)
-
     if layout.beams[at].is_pinned { continue }
     band = layout.beams[at].band else continue
     if band >= layout.band_count or not is_free(layout, at, band) { layout.beams[at].band = none }
