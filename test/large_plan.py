@@ -36,6 +36,7 @@ SLOW_CONTRACT_NOTE = re.compile(
 
 
 def write_inputs():
+    """Returns the pinned beams' bands, by their numbers."""
     rng = random.Random(1)
     side = int(200 * BEAM_COUNT**0.5)
 
@@ -51,9 +52,16 @@ def write_inputs():
     with open("beams.csv", "w") as file:
         print("beam,x_km,y_km,radius_km,capacity_mbps,band,load_mbps,band_count,separation_km", file=file)
         capacity = 50 * TOWN_COUNT // BEAM_COUNT
+        pinned = []
         for number in range(1, BEAM_COUNT + 1):
-            radius = rng.choice([60, 160])
-            print(f"{number},{place()},{radius},{capacity},,,{len(BANDS)},{SEPARATION}", file=file)
+            radius, where = rng.choice([60, 160]), place()
+            x, y = map(int, where.split(","))
+            beam = {"beam": number, "x_km": x, "y_km": y, "radius_km": radius, "band": ""}
+            if number % 10 == 0 and (free := BANDS - bands_near(beam, pinned)):
+                beam["band"] = max(free) + "*"
+                pinned.append(beam)
+            print(f"{number},{where},{radius},{capacity},{beam['band']},,{len(BANDS)},{SEPARATION}", file=file)
+    return {beam["beam"]: beam["band"] for beam in pinned}
 
 
 class Program:
@@ -120,20 +128,29 @@ def distance_squared(a, b):
     return (a["x_km"] - b["x_km"]) ** 2 + (a["y_km"] - b["y_km"]) ** 2
 
 
-def check_rules(towns, beams):
+def band_of(beam):
+    return beam["band"].rstrip("*")
+
+
+def bands_near(beam, beams):
+    return {
+        band_of(other)
+        for other in beams
+        if other is not beam
+        and distance_squared(beam, other) < (beam["radius_km"] + other["radius_km"] + SEPARATION) ** 2
+    }
+
+
+def check_rules(towns, beams, pins):
     assert len(beams) == BEAM_COUNT + 1
+    assert {beam["beam"]: beam["band"] for beam in beams if "*" in beam["band"]} == pins
     for beam in beams:
-        bands_nearby = {
-            other["band"]
-            for other in beams
-            if other is not beam
-            and distance_squared(beam, other) < (beam["radius_km"] + other["radius_km"] + SEPARATION) ** 2
-        }
+        bands_nearby = bands_near(beam, beams)
         if beam["band"] == "none":
             assert BANDS <= bands_nearby and beam["load_mbps"] == 0, beam
             continue
 
-        assert beam["band"] in BANDS - bands_nearby, beam
+        assert band_of(beam) in BANDS - bands_nearby, beam
         covered = [town for town in towns if distance_squared(beam, town) <= beam["radius_km"] ** 2]
         most = min(beam["capacity_mbps"], sum(town["demand_mbps"] for town in covered))
         is_alone = not bands_nearby & BANDS
@@ -168,7 +185,7 @@ def check_report(towns, beams):
 
     # A Mbps that a beam moved to a town that's short would leave its giver worse off than that.
     for beam in beams:
-        tag = f"{beam['beam']}{beam['band']}"
+        tag = f"{beam['beam']}{band_of(beam)}"
         assert loads[tag] == beam["load_mbps"], beam
         if tag not in givers:
             continue
@@ -177,13 +194,13 @@ def check_report(towns, beams):
             assert distance_squared(beam, town) > beam["radius_km"] ** 2 or best_off < need, (beam, town)
 
 
-write_inputs()
+pins = write_inputs()
 towns = parse_table(Path("towns.csv").read_text())
 
 edit_and_save()
 saved = Path("beams.csv").read_text()
-check_rules(towns, parse_table(saved))
+check_rules(towns, parse_table(saved), pins)
 check_report(towns, parse_table(saved))
 
-check_rules(towns, parse_table(stop_while_busy()))
+check_rules(towns, parse_table(stop_while_busy()), pins)
 assert Path("beams.csv").read_text() == saved
