@@ -29,7 +29,7 @@ A full-screen terminal program for placing wide and narrow satellite beams over 
  n/w add  arrows move  +/- size  Tab next  t towns  s save  q quit  ? more
 ```
 
-A town is `●` if it's fully served, `◐` if partly, and `○` if not at all, or `▼` if it's below its minimum. `4B` is beam 4 on band B, and `4!` would be beam 4 with no band.
+A town is `●` if it's fully served, `◐` if partly, and `○` if not at all, or `▼` if it's below its minimum. `4B` is beam 4 on band B, `4B*` would be that beam pinned to it, and `4!` would be beam 4 with no band.
 
 ## Running it
 
@@ -45,11 +45,20 @@ The second file is the beam list, which `s` saves. Name one that doesn't exist t
 | Arrows or `h` `j` `k` `l` | Move it a step, or five with Shift |
 | `+` `-` | Widen or narrow it |
 | `c` `x` | Set its capacity, or remove it |
+| `p` | Pin it to its band, or unpin it |
 | `b` `g` | Set the number of bands, or the separation between edges that sharing a band needs |
 | `z` `Z` | Zoom in or out. Steps shrink as you zoom in, down to 1 km |
 | `t` | List every town with the beams that serve it, in full for the chosen one. There, `n` and `w` add a beam over the chosen town |
 | `u` `r` | Undo or redo |
 | `s` `q` `?` | Save, quit or show the keys |
+
+## Pins
+
+An edit in one place can change the bands of beams elsewhere, which would interrupt a beam that's in service. `p` pins the selected beam to the band that it has, and `p` again unpins it. Both are edits, with undo and redo. A beam with no band can't be pinned, and a new one starts unpinned.
+
+A pinned beam can still be moved, resized, removed or given another capacity. It keeps its band even where other bands would meet more of the minimums or more demand. Unpinned beams give way to it, and the best bands for them are looked for around the pins. It has a `*` on the map and in the table of beams, as in `5C*`. The report follows the pins, but has no `*`.
+
+Pins don't give way to each other. A move, a resize or a separation that would put two beams that are pinned to one band too close is refused, and so is a number of bands that leaves out a pinned one. The screen names the beams, so that you can unpin one and try again.
 
 ## Minimums and shortfalls
 
@@ -62,7 +71,7 @@ The town file may have a column `minimum_mbps`, from 0 to the town's demand. A b
 
 Each town is served what it would get if Mbps were handed out one at a time, each to the worst-off town that can get it without any town getting less. Towns below their minimum are worst off, by the fraction of it that they have. The others go by the fraction that they have of their demand beyond the minimum, and ties go to the town that's earlier in the file. So one beam over these three gives them 800, 250 and 100 if it carries 1,150 Mbps, and 300, 0 and 50 if it carries 350.
 
-The screen counts the towns that are below their minimum, and lists them first. Bands are chosen to meet the most Mbps of the minimums, and then the most demand. A list that's just as it was saved keeps its bands until the next edit, even if minimums were added since.
+The screen counts the towns that are below their minimum, and lists them first. Bands that aren't pinned are chosen to meet the most Mbps of the minimums, and then the most demand. A list that's just as it was saved keeps its bands until the next edit, even if minimums were added since.
 
 ## The report
 
@@ -86,7 +95,9 @@ The beam list has each beam's band, which is a letter or `none`, and its load. E
 
     beam,x_km,y_km,radius_km,capacity_mbps,band,load_mbps,band_count,separation_km
     1,0,0,60,1000,A,1000,4,200
-    2,480,120,60,1000,A,950,4,200
+    2,480,120,60,1000,A*,950,4,200
+
+A `*` straight after the letter pins the beam, and you can type one by hand, as `A*` or `a*`. Anywhere else it's a bad band. A list is also refused, with exit code 1, if two beams that are pinned to one band are too close, or a beam is pinned to a band beyond `band_count`.
 
 A save first looks at what the file holds. It goes ahead if the file is missing or blank, or has just the text that the program last read or wrote there, or is about to write. Dates don't count. Otherwise, or if the file can't be read as text, it writes nothing, and a box says that the list was changed outside the program. There, `o` overwrites it with the plan on the screen, and Esc goes back, so that the next save looks again. Nothing is merged or reloaded. A change that's made in the instant between the look and the write may be missed, and lost.
 
@@ -109,6 +120,9 @@ These are checked every time that demand is divided, since a library's flow solv
 These are proved of the steps between plans:
 - The band search changes nothing but bands. It never moves, resizes, renumbers or drops a beam, or changes a capacity or a setting.
 - Apart from that search, making a plan takes a beam's band away only if it clashes or no longer exists.
+- Neither that search nor making a plan changes a pinned beam's band, or adds or drops a pin. So a list opens with the pins that were read from it, on their bands.
+- After any edit, a beam that's pinned has the band that it had before. For undo and redo, that's only tested.
+- The check on pins finds a conflict just when two on one band are too close, or one is on a band that doesn't exist. No edit or list with such pins becomes a plan. That no others are refused on account of pins is only tested.
 - A new beam gets the lowest number that's free.
 - A list that's just what saving its plan would write is opened with no search for other bands.
 
@@ -120,9 +134,10 @@ These are proved of saving (src/saving.stet, src/main.stet):
 
 These are only tested:
 - That each town gets just what handing out one Mbps at a time would give it, against a plain model, and that minimums and fairness change no beam's load (src/fair_shares.tests).
-- That every edit looks for better bands, that the search changes them only for the better in each part of the map, and that a beam that's moved into a clash gives way (src/app.tests, src/band_search.tests).
+- That every edit looks for better bands, that the search changes them only for the better in each part of the map, and that an unpinned beam that's moved into a clash gives way (src/app.tests, src/band_search.tests).
+- That only `p` pins or unpins a beam, how a pin is shown and saved, and that a refused edit changes nothing (src/pins.tests, src/beam_list.tests, src/sessions.tests).
 - That a list opens as it would without its blank rows (src/app.tests).
-- How good the search is. It's of limited length, and may miss the best choice. It matches an exhaustive search on 100 maps of 8 beams without minimums and 100 with them, and finds the best bands on large maps that are made of small, separate groups of rivals.
+- How good the search is. It's of limited length, and may miss the best choice. It matches an exhaustive search on 100 maps of 8 beams without minimums and 100 with them, both with no pins and with a few, and finds the best bands on large maps that are made of small, separate groups of rivals.
 - What each key asks for, undo, and the text of the screen, the report and the files. The proofs stop at the plan, and don't look at how it's drawn, written or read. After generated keys, the table of beams, the saved list and a plain model have to agree, the list has to open as the same plan, and the plan has to show as unsaved just when quitting would lose something (src/sessions.tests).
 - What the box shows and what its keys do. With generated keys, outside changes and disk faults, the file and the screen have to agree with a plain model (src/outside_changes.tests).
 - That a save survives disk faults and power cuts, and that a signal prints the unsaved list even while edits are waiting (src/saving.tests, test/large_plan.py).
