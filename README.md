@@ -103,6 +103,8 @@ A save first looks at what the file holds. It goes ahead if the file is missing 
 
 ## What's proved
 
+The proofs are about the plan that the program holds. Reading it from the files, and the text of the screen, the report and the saved list, are only tested.
+
 These hold for every plan that the program can make (src/plan.stet). "Inside a spot" and "far enough apart" have definitions of their own (src/geometry_rules.stet), which the code is proved to match exactly.
 - Two beams never share a band if their spots touch, or their edges are closer than the separation. So no place on the map is under two beams of one band, and customers of two such beams are at least the separation apart.
 - A beam goes without a band only if its close neighbors use every one. One that's far enough from all the others always has a band.
@@ -113,32 +115,32 @@ These are checked every time that demand is divided, since a library's flow solv
 - No beam carries more than its capacity.
 - Served and unserved demand add up exactly to each town's total.
 - With the bands as they are, no other division meets more demand. So minimums and fairness never lower the total.
-- However traffic is moved between beams, no town can get more except from a town that one Mbps less would leave worse off than the receiver was. Fractions are compared exactly (src/need.stet, src/service_fairness.stet).
+- The division is fair. However traffic is moved between beams, one town can get more only if another gets less, and losing even one Mbps would leave that town worse off than the first was. Fractions are compared exactly (src/need.stet, src/service_fairness.stet).
 - A town below its minimum can't get more without leaving another below its own, or further below. So no town keeps more than its minimum at that town's expense.
 - The reason that a plan gives for a shortfall is the true one. "Beams full" means that the town is under a beam with a band, and that every such beam is at its capacity.
 
-These are proved of the steps between plans:
-- The band search changes nothing but bands. It never moves, resizes, renumbers or drops a beam, or changes a capacity or a setting.
-- Apart from that search, making a plan takes a beam's band away only if it clashes or no longer exists.
-- Neither that search nor making a plan changes a pinned beam's band, or adds or drops a pin. So a list opens with the pins that were read from it, on their bands.
-- After any edit, a beam that's pinned has the band that it had before. For undo and redo, that's only tested.
-- The check on pins finds a conflict just when two on one band are too close, or one is on a band that doesn't exist. No edit or list with such pins becomes a plan. That no others are refused on account of pins is only tested.
+These are proved of opening and editing a plan:
+- The search for better bands changes nothing but bands. It never moves, resizes, renumbers or drops a beam, or changes a capacity or a setting.
+- Apart from that search, working out a plan takes a band away only if a close neighbor has it too, or the band no longer exists.
+- Choosing bands never changes a pinned beam's band, or adds or drops a pin. So a list opens with the pins that were read from it, on their bands.
+- A pinned beam keeps its band through an edit. That's proved of the step that applies edits, for each beam that's still pinned afterwards. It's only tested that every edit uses that step, that only `p` drops a pin, and that undo and redo keep pins on their bands.
+- No plan has two pins too close on one band, or a pin on a band that doesn't exist. The check on pins finds just those two faults. That nothing else is refused because of pins is only tested.
 - A new beam gets the lowest number that's free.
-- A list that's just what saving its plan would write is opened with no search for other bands.
+- A list opens with its own bands if saving it again would write exactly the same text. That leaves out a saved list whose loads have changed with the town file: its unpinned beams may get other bands.
 
 These are proved of saving (src/saving.stet, src/main.stet):
 - Only one function writes a file. It writes the current plan's list to the file that it's given, and reports success only if the write succeeded.
-- A save reads that file first. It writes just when it finds the file missing or blank, or holding the list that it's about to write, or a text that the program remembers as its own. Otherwise it opens the box. The only other way to write is by `o` in that box.
-- Opening a list, or saving one, makes that the only text that's remembered. A failed save adds the list that it tried to write, and opening the box adds nothing. That no other key changes what's remembered is only tested.
+- A save reads that file first. It goes ahead if the file is missing or blank, already holds this list, or holds the program's own text. Otherwise it opens the box that asks whether to overwrite. The only other way to write is by `o` in that box.
+- The program's own text is the list that it last opened or saved, and any that it has failed to save since. Opening the box adds nothing to that. That no other key does is only tested.
 - With `--report`, the program neither takes over the terminal nor writes a file.
 
 These are only tested:
 - That each town gets just what handing out one Mbps at a time would give it, against a plain model, and that minimums and fairness change no beam's load (src/fair_shares.tests).
 - That every edit looks for better bands, that the search changes them only for the better in each part of the map, and that an unpinned beam that's moved into a clash gives way (src/app.tests, src/band_search.tests).
-- That only `p` pins or unpins a beam, how a pin is shown and saved, and that a refused edit changes nothing (src/pins.tests, src/beam_list.tests, src/sessions.tests).
+- That only `p` pins a beam, how a pin is shown and saved, and that a refused edit changes nothing (src/pins.tests, src/beam_list.tests, src/sessions.tests).
 - That a list opens as it would without its blank rows (src/app.tests).
 - How good the search is. It's of limited length, and may miss the best choice. It matches an exhaustive search on 100 maps of 8 beams without minimums and 100 with them, both with no pins and with a few, and finds the best bands on large maps that are made of small, separate groups of rivals.
-- What each key asks for, undo, and the text of the screen, the report and the files. The proofs stop at the plan, and don't look at how it's drawn, written or read. After generated keys, the table of beams, the saved list and a plain model have to agree, the list has to open as the same plan, and the plan has to show as unsaved just when quitting would lose something (src/sessions.tests).
+- What each key asks for, undo, and the text of the screen, the report and the files. After generated keys, the table of beams, the saved list and a plain model have to agree, the list has to open as the same plan, and the plan has to show as unsaved just when quitting would lose something (src/sessions.tests).
 - What the box shows and what its keys do. With generated keys, outside changes and disk faults, the file and the screen have to agree with a plain model (src/outside_changes.tests).
 - That a save survives disk faults and power cuts, and that a signal prints the unsaved list even while edits are waiting (src/saving.tests, test/large_plan.py).
 
