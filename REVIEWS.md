@@ -13,7 +13,7 @@ Save this plan, in which Ash is at (0, 0) and wants 900, and Birch is at (40, 0)
     2,40,0,10,1000,none,0,1,50
 
 Change Ash's demand to 199, and run `--report` on the same list.
-- Right: beam 1 still has A, and Ash gets 199. README.md says "A list that's just as it was saved keeps its bands until the next edit", and the ticket says "A saved list opens with the same pins and bands". Neither they nor NOTES.md make an exception for a new town file.
+- Right: beam 1 still has A, and Ash gets 199. README.md says "A list that's just as it was saved keeps its bands until the next edit", and the ticket says "A saved list opens with the same pins and bands". Neither they nor NOTES.md made an exception for a new town file. README.md's list of what's proved now names this gap.
 - Seen: `Ash,199,0,0,199,0,no band,` and `Birch,200,0,200,0,0,,2A:200`, with exit code 0 and no warning. So the report describes bands that aren't in the list.
 - It also happens if Birch gets a minimum of 200 and Ash goes from 900 to 901, though the minimum alone changes nothing. There the screen's only sign is "(unsaved)". On a random saved plan of 401 beams, just reversing the town file's rows changed two bands.
 - A test in src/app.tests asks for this, so it's deliberate. If the owner wants it, it's the promise that has to change.
@@ -47,7 +47,7 @@ These follow README.md or NOTES.md, but could hurt a user.
 - **`--report` takes an empty list as a plan with no beams.** So a list that was emptied by accident reports that nobody is served, with exit code 0.
 
 ### Tried, with nothing wrong
-- 6,000 small random plans with pins, minimums, ties and figures up to a billion, through `--report`, against a separate model. Every rule that the report shows held, and the bands matched an exhaustive search. Those with small figures matched handing out one Mbps at a time. 300 denser plans gave no panic.
+- 6,000 small random plans with pins, minimums, ties and figures up to a billion, through `--report`, against a separate model. Reach, capacity, totals, separation and pins all held, and each plan met as much as an exhaustive search for bands did. Those with small figures matched handing out one Mbps at a time. 300 denser plans gave no panic.
 - Odd CSV in both files: byte-order marks, CRLF, other separators, stray quotes, repeated columns, rows cut short, blank rows and bad pins. Also input from a pipe, the report fed back in, and output to a full disk.
 - On a real terminal: refused pins, keys sent in a burst, Ctrl-C, sizes from 1 by 1 to 300 by 100, and names with wide or control characters. Saving through a symbolic link, into a missing folder, and after outside changes.
 - Long chains and honeycombs of 2,000 beams, which opened in about a second.
