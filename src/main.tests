@@ -286,3 +286,56 @@ test "the report follows the pins, and has no star" {
   expect Stdout.out
     == "{report_header}Ash,900,600,0,900,600,no band,\nBirch,200,0,200,0,0,,2A:200\n"
 }
+
+// Beams 1 and 2 are rivals for the only band. Each is given its band and its load.
+fn rival_list(first: Str, second: Str) -> Text {
+  "{list_header}1,0,0,10,1000,{first},1,50\n2,40,0,10,1000,{second},1,50\n"
+}
+
+fn write_files(towns: Str, list: Str) {
+  Fs.files["towns.csv"] = copy towns.bytes
+  Fs.files["beams.csv"] = copy list.bytes
+}
+
+// Beam 2 would carry one Mbps more than beam 1.
+const close_towns = "{town_header}Ash,0,0,199\nBirch,40,0,200\n"
+
+test "the report has a saved list's own bands, though a town's demand has fallen" {
+  write_files(close_towns, rival_list("A,900", "none,0"))
+  expect run_report() == 0
+  expect Stdout.out == "{report_header}Ash,199,0,199,0,0,,1A:199\nBirch,200,0,0,200,0,no band,\n"
+}
+
+test "such a list opens as unsaved, and keeps its bands until an edit" {
+  write_files(close_towns, rival_list("A,900", "none,0"))
+  (keys, saved) = each(
+    ("", rival_list("A,199", "none,0")),
+    ("c999\r", rival_list("none,0", "A,200").replace("1,0,0,10,1000", "1,0,0,10,999")),
+    ("c999\ru", rival_list("A,199", "none,0")),
+  )
+  Stdin.after(2s, "sq")
+  expect run_with_keys(keys) == 0 and Fs.files["beams.csv"] == saved
+  expect Stdout.out.contains("(unsaved)")
+}
+
+test "a list keeps its bands when a spreadsheet writes it in another form" {
+  saved = rival_list("A,900", "none,0")
+  write_files(
+    "{promising_header}Ash,0,0,900,\nBirch,40,0,200,200\n",
+    each(
+      saved.replace("\n", "\r\n"),
+      copy saved.trim_end(),
+      "\u{feff}{saved}",
+      rival_list("A,", "none,"),
+    ),
+  )
+  expect run_report() == 0
+  expect Stdout.out
+    == "{report_header}Ash,900,0,900,0,0,,1A:900\nBirch,200,200,0,200,200,no band,\n"
+}
+
+test "better bands are looked for if one is blank, or they break a rule" {
+  (first, second) = each(("A", ""), ("A", "A"), ("none", "none"), ("B", "none"))
+  write_files(close_towns, rival_list("{first},900", "{second},0"))
+  expect run_with_keys("sq") == 0 and Fs.files["beams.csv"] == rival_list("none,0", "A,200")
+}
