@@ -2,7 +2,10 @@
 // or of files.
 import cores
 import ./band_search { improve_bands }
-import ./bands { PinConflict, differ_only_in_bands, find_pin_conflict, is_free, pins_fit }
+import ./bands {
+  PinConflict, differ_only_in_bands, find_pin_conflict, has_no_clash, is_free, pins_fit,
+  wastes_no_band,
+}
 import ./beam_list { format_beam_list, parse_beam_list, without_blank_rows }
 import ./geometry { Spot }
 import ./layout { Beam, Layout }
@@ -56,17 +59,21 @@ type Snapshot { layout: Layout, selected: Size }
 pub fn App.new(take town_list: List<Town>, beam_list: Str) -> App {
   require not town_list.is_empty()
   claim if parse_beam_list(beam_list) returns listed {
-    as_listed = Plan(Frozen.of(town_list), listed)
     succeeds
-      and result.plan.towns == as_listed.towns
-      and differ_only_in_bands(result.plan.layout, listed)
-      and if format_beam_list(as_listed) == beam_list { result.plan.value == as_listed }
+      and result.plan.towns.value == old town_list
+      and differ_only_in_bands(result.plan.layout, listed.layout)
+  }
+
+  claim if parse_beam_list(beam_list) returns listed {
+    if not listed.has_blank_band and has_no_clash(listed.layout) and wastes_no_band(listed.layout) {
+      succeeds and result.plan.layout == listed.layout
+    }
   }
 
   claim if succeeds { result.own_texts is [only] and only.value == beam_list }
 
   towns = Frozen.of(town_list)
-  var layout = parse_beam_list(beam_list)
+  var layout = parse_beam_list(beam_list).layout
   as_saved = format_beam_list(Plan(towns, layout))
   is_as_saved = as_saved == beam_list
     or as_saved == (without_blank_rows(beam_list) catch _ { panic("it has just been parsed") })

@@ -1,7 +1,7 @@
 import random
 import tasks
 import ./layout { Band, BandCount }
-import ./samples { SmallBeam, SmallTown, beam, beams_from, layout_of, town, towns_from }
+import ./samples { SmallBeam, SmallTown, beam, beams_from, layout_of, town, towns_from, with_pins }
 
 // Opens a list that was saved with these bands, which needn't be the best ones.
 fn opened(towns: [Town], layout: Layout) -> App {
@@ -76,6 +76,37 @@ test "the last row needs no line ending, whether or not it's the blank one" {
   list = format_beam_list(Plan(Frozen.of(two_towns), poor_layout()))
   expect_to_open_alike(two_towns, list + ",,,,,,,,", list)
   expect_to_open_alike(two_towns, with_blank_rows(list, [(0, :commas)]).trim_end(), list.trim_end())
+}
+
+// Ways that a spreadsheet or a planner may write a list again, without changing its beams.
+type Rewrite = crlf | no_last_newline | byte_order_mark | semicolons | spaces | lower_case | quotes
+
+fn rewritten(list: Str, rewrite: Rewrite) -> Text {
+  match rewrite {
+    :crlf => list.replace("\n", "\r\n")
+    :no_last_newline => list.trim_end()
+    :byte_order_mark => "\u{feff}{list}"
+    :semicolons => list.replace(",", ";")
+    :spaces => list.replace(",", " , ")
+    :lower_case => list.lower_ascii()
+    :quotes => list.replace(",none,", ",\"none\",")
+  }
+}
+
+test "any list whose bands keep the rules opens with them, in any form and over any towns" (
+  earlier_towns: List<SmallTown>,
+  drawn_towns: List<SmallTown>,
+  drawn_beams: List<SmallBeam>,
+  pins: List<Bool>,
+  rewrite: Rewrite?,
+) {
+  earlier = Frozen.of(towns_from(earlier_towns))
+  layout = with_pins(Plan(earlier, layout_of(beams_from(drawn_beams), 2)).layout, pins)
+  saved = format_beam_list(Plan(earlier, layout))
+  list = if rewrite is some(how) { rewritten(saved, how) } else { saved }
+  app = App([town(0, 0, 5)] + towns_from(drawn_towns), list)
+  expect app.plan.layout == layout
+  expect app.has_unsaved_changes() == (format_beam_list(app.plan.value) != list)
 }
 
 type Edit = add | remove | move | resize | set_capacity | set_separation | pin

@@ -28,6 +28,9 @@ data Settings { band_count: BandCount, separation_km: Separation }
 
 Settings is csv.Csv { is_saved = true }
 
+// In the layout, a beam whose band was left blank has none, like one that's listed with "none".
+pub data BeamList { layout: Layout, has_blank_band: Bool = false }
+
 pub type Problem =
   | wrong_columns
   | repeated_beam(BeamNumber)
@@ -82,11 +85,11 @@ pub fn format_beam_list(plan: Plan) -> Text {
 // Loads are ignored, since a Plan works them out again. An extra column is refused, because the
 // next save would drop it. That also keeps some other table, such as the towns, from being
 // overwritten.
-pub fn parse_beam_list(text: Str) -> Layout {
-  claim if succeeds { pins_fit(result) }
+pub fn parse_beam_list(text: Str) -> BeamList {
+  claim if succeeds { pins_fit(result.layout) }
 
-  var layout = Layout {}
-  if text.is_blank() { return layout }
+  var layout = Layout {}, has_blank_band = false
+  if text.is_blank() { return BeamList { layout } }
 
   var reader = csv.named_reader(text, csv.guess_separator(text))
   reader.rename_columns(name => name.trim())
@@ -109,6 +112,7 @@ pub fn parse_beam_list(text: Str) -> Layout {
     }
 
     if layout.beams.any(beam => beam.number == row.beam) { fail Problem.repeated_beam(row.beam) }
+    if row.band.is_empty() { has_blank_band = true }
     layout.beams.push(Beam {
       number: row.beam,
       spot: Spot { center: Point { x: row.x_km, y: row.y_km }, radius: row.radius_km },
@@ -119,7 +123,7 @@ pub fn parse_beam_list(text: Str) -> Layout {
   }
 
   if find_pin_conflict(layout) is some(conflict) { fail Problem.pin_conflict(conflict) }
-  layout
+  BeamList { layout, has_blank_band }
 }
 
 // A spreadsheet writes such a row where its cells were cleared.

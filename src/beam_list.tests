@@ -24,15 +24,22 @@ test "a list reads back as the plan that was saved" (
   if any_beam is some(last) { beams.push(Beam { ..last, is_pinned: false }) }
   unpinned = Plan(towns, layout_of(beams, band_count, separation))
   saved = Plan(towns, with_pins(unpinned.layout, pins))
-  expect Plan(towns, parse_beam_list(format_beam_list(saved))) == saved
+  expect Plan(towns, parse_beam_list(format_beam_list(saved)).layout) == saved
 }
 
 test "a list that's written by hand may leave bands and loads blank" {
-  expect parse_beam_list("{header}1, 0, 0, 5, 100, , , 3, 9\n2,0,0,5,100,z,,3,9\n")
+  expect parse_beam_list("{header}1, 0, 0, 5, 100, , , 3, 9\n2,0,0,5,100,z,,3,9\n").layout
     == layout_of([beam(0, 0, 5), beam(0, 0, 5, band: 25)], 3, 9)
 }
 
-test "a list may be empty" { expect parse_beam_list(each("", "\n", header)) == Layout {} }
+test "a band is blank only if its cell is empty or has just spaces" {
+  (band, is_blank) = each(("", true), ("  ", true), ("\"\"", true), ("none", false), ("b", false))
+  rows = ["1,0,0,5,100,{band},,3,9\n", "2,0,0,5,100,A,,3,9\n", ",,,,,,,,\n"]
+  list = header + each(rows.join(""), rows.reversed().join(""))
+  expect parse_beam_list(list).has_blank_band == is_blank
+}
+
+test "a list may be empty" { expect parse_beam_list(each("", "\n", header)).layout == Layout {} }
 
 test "settings have a row of their own only if there's no beam to carry them" {
   expect format_beam_list(Plan(Frozen.of([]), layout_of([], 3, 9))) == "{header},,,,,,,3,9\n"
@@ -41,7 +48,7 @@ test "settings have a row of their own only if there's no beam to carry them" {
 
 test "beams may be written under a row of settings, and have to agree with it" {
   first = "{header},,,,,,,3,9\n"
-  expect parse_beam_list("{first}1,0,0,5,100,,,3,9") == layout_of([beam(0, 0, 5)], 3, 9)
+  expect parse_beam_list("{first}1,0,0,5,100,,,3,9").layout == layout_of([beam(0, 0, 5)], 3, 9)
   expect parse_beam_list("{first}1,0,0,5,100,,,4,9") fails Problem.settings_differ(1)
 }
 
@@ -53,8 +60,8 @@ test "a beam that's partly filled in isn't taken for a row of settings" {
 
 test "blank rows are skipped, even before the row of settings" {
   list = "{header},,,,,,,,\n,,,,,,,2,400\n,,,,,,,,\n".replace(",", each(",", ";", "\t"))
-  expect parse_beam_list(list) == layout_of([], 2, 400)
-  expect parse_beam_list("{header},,,,,,,,\n") == Layout {}
+  expect parse_beam_list(list).layout == layout_of([], 2, 400)
+  expect parse_beam_list("{header},,,,,,,,\n").layout == Layout {}
 }
 
 test "a row with any one cell filled, or the wrong number of cells, isn't blank" {
@@ -93,7 +100,7 @@ test "a pinned beam's band has a star, after a letter in either case" {
   layout = layout_of([pinned(beam(0, 0, 5), 2), beam(9, 0, 5, band: 0)], 3, 9)
   list = "{header}1,0,0,5,100,C*,0,3,9\n2,9,0,5,100,A,0,3,9\n"
   expect format_beam_list(Plan(Frozen.of([]), layout)) == list
-  expect parse_beam_list(list.replace("C*", each("C*", "c*", " C* ", "\"C*\""))) == layout
+  expect parse_beam_list(list.replace("C*", each("C*", "c*", " C* ", "\"C*\""))).layout == layout
 }
 
 test "a star anywhere else is a bad band" {
@@ -110,5 +117,5 @@ test "a list is refused if its pins can't all be kept" {
     :missing_band(2, 3)
   )
   (x, band) = each((19, "B*"), (18, "C*"), (18, "B"), (18, "D"))
-  expect parse_beam_list("{first}2,{x},0,5,100,{band},,3,9").beams.size == 2
+  expect parse_beam_list("{first}2,{x},0,5,100,{band},,3,9").layout.beams.size == 2
 }
