@@ -15,6 +15,7 @@
 9. No town gets more than its minimum while another is below its own and could have had that capacity.
 10. Moving one Mbps to a town that's short would always leave the giver worse off than the receiver was. Of two towns with equal fractions, the earlier in the file counts as worse off.
 11. A beam's band never changes while it's pinned, and only the planner unpins it.
+12. A list whose bands are all given and break no rule opens with those bands, whatever the towns want.
 
 ## Other rules
 - The separation is measured between the edges of spots.
@@ -30,7 +31,7 @@
 - An edit that's refused because of pins leaves nothing to undo. If it was a setting, its box stays open.
 - A pin's `*` isn't shown in the list of towns, or among the neighbors that keep a beam from having a band.
 - Each town is served what it would get if Mbps were handed out one at a time, each to the worst-off town that can get it without any town getting less.
-- Minimums and fairness never change a beam's load, only whom it goes to. So a saved list keeps its bands when minimums change, until the next edit.
+- Minimums and fairness never change a beam's load, only whom it goes to.
 - Towns below their minimum are listed first, by most Mbps below it, and then the others by most Mbps short. Ties are in the order of their file.
 - Towns that share a cell of the map show as `▼` if any of them is below its minimum.
 - The report refuses a beam list that's missing, but takes a blank one as a plan with no beams. Its lines end in LF, and names are written unaltered, even one that a spreadsheet would take for a formula. If it can't be written, the exit code is 1.

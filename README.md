@@ -71,7 +71,7 @@ The town file may have a column `minimum_mbps`, from 0 to the town's demand. A b
 
 Each town is served what it would get if Mbps were handed out one at a time, each to the worst-off town that can get it without any town getting less. Towns below their minimum are worst off, by the fraction of it that they have. The others go by the fraction that they have of their demand beyond the minimum, and ties go to the town that's earlier in the file. So one beam over these three gives them 800, 250 and 100 if it carries 1,150 Mbps, and 300, 0 and 50 if it carries 350.
 
-The screen counts the towns that are below their minimum, and lists them first. Bands that aren't pinned are chosen to meet the most Mbps of the minimums, and then the most demand. A list that's just as it was saved keeps its bands until the next edit, even if minimums were added since.
+The screen counts the towns that are below their minimum, and lists them first. Bands that aren't pinned are chosen to meet the most Mbps of the minimums, and then the most demand. A list that opens with its own bands (see Files) keeps them until the next edit, even if minimums were added since.
 
 ## The report
 
@@ -96,6 +96,8 @@ The beam list has each beam's band, which is a letter or `none`, and its load. E
     beam,x_km,y_km,radius_km,capacity_mbps,band,load_mbps,band_count,separation_km
     1,0,0,60,1000,A,1000,4,200
     2,480,120,60,1000,A*,950,4,200
+
+A list opens with exactly its own bands if none is blank and they break no rule: no clash, no band beyond `band_count`, and no `none` where a band is free. Its loads, its form and the town file make no difference. Better bands are looked for at the next edit, or on opening any other list.
 
 A `*` straight after the letter pins the beam, and you can type one by hand, as `A*` or `a*`. Anywhere else it's a bad band. A list is also refused, with exit code 1, if two beams that are pinned to one band are too close, or a beam is pinned to a band beyond `band_count`.
 
@@ -126,7 +128,7 @@ These are proved of opening and editing a plan:
 - A pinned beam keeps its band through an edit. That's proved of the step that applies edits, for each beam that's still pinned afterwards. It's only tested that every edit uses that step, that only `p` drops a pin, and that undo and redo keep pins on their bands.
 - No plan has two pins too close on one band, or a pin on a band that doesn't exist. The check on pins finds just those two faults. That nothing else is refused because of pins is only tested.
 - A new beam gets the lowest number that's free.
-- A list opens with its own bands if saving it again would write exactly the same text. That leaves out a saved list whose loads have changed with the town file: its unpinned beams may get other bands.
+- A list opens with the bands that were read from it, whatever the towns want, if none was blank and they break no rule.
 
 These are proved of saving (src/saving.stet, src/main.stet):
 - Only one function writes a file. It writes the current plan's list to the file that it's given, and reports success only if the write succeeded.
@@ -138,7 +140,7 @@ These are only tested:
 - That each town gets just what handing out one Mbps at a time would give it, against a plain model, and that minimums and fairness change no beam's load (src/fair_shares.tests).
 - That every edit looks for better bands, that the search changes them only for the better in each part of the map, and that an unpinned beam that's moved into a clash gives way (src/app.tests, src/band_search.tests).
 - That only `p` pins a beam, how a pin is shown and saved, and that a refused edit changes nothing (src/pins.tests, src/beam_list.tests, src/sessions.tests).
-- That a list opens as it would without its blank rows (src/app.tests).
+- That a list opens as it would without its blank rows, and keeps its bands in another form, such as with CRLF (src/app.tests).
 - How good the search is. It's of limited length, and may miss the best choice. It matches an exhaustive search on 100 maps of 8 beams without minimums and 100 with them, both with no pins and with a few, and finds the best bands on large maps that are made of small, separate groups of rivals.
 - What each key asks for, undo, and the text of the screen, the report and the files. After generated keys, the table of beams, the saved list and a plain model have to agree, the list has to open as the same plan, and the plan has to show as unsaved just when quitting would lose something (src/sessions.tests).
 - What the box shows and what its keys do. With generated keys, outside changes and disk faults, the file and the screen have to agree with a plain model (src/outside_changes.tests).

@@ -4,7 +4,7 @@ import cores
 import ./band_search { improve_bands }
 import ./bands {
   PinConflict, differ_only_in_bands, find_pin_conflict, has_no_clash, is_free, pins_fit,
-  wastes_no_band,
+  settle_bands, wastes_no_band,
 }
 import ./beam_list { format_beam_list, parse_beam_list, without_blank_rows }
 import ./geometry { Spot }
@@ -54,8 +54,7 @@ pub type App {
 type Snapshot { layout: Layout, selected: Size }
   claim pins_fit(@layout)
 
-// A list that's just as it was saved, apart from blank rows, keeps its bands. If it was edited by
-// hand, or the towns now put other loads on it, better bands are looked for.
+// Better bands are looked for only if one in the list is blank, or they break a rule.
 pub fn App.new(take town_list: List<Town>, beam_list: Str) -> App {
   require not town_list.is_empty()
   claim if parse_beam_list(beam_list) returns listed {
@@ -73,15 +72,15 @@ pub fn App.new(take town_list: List<Town>, beam_list: Str) -> App {
   claim if succeeds { result.own_texts is [only] and only.value == beam_list }
 
   towns = Frozen.of(town_list)
-  var layout = parse_beam_list(beam_list).layout
-  as_saved = format_beam_list(Plan(towns, layout))
-  is_as_saved = as_saved == beam_list
-    or as_saved == (without_blank_rows(beam_list) catch _ { panic("it has just been parsed") })
-  if not is_as_saved { improve_bands(towns.value, edit layout) }
+  list = parse_beam_list(beam_list)
+  var layout = copy list.layout
+  settle_bands(edit layout)
+  if list.has_blank_band or layout != list.layout { improve_bands(towns.value, edit layout) }
+  saved_list = without_blank_rows(beam_list) catch _ { panic("it has just been parsed") }
   App {
     plan: Frozen.of(Plan(towns, layout)),
     region: Region.around(towns.value),
-    saved_list: Frozen.of(if is_as_saved { as_saved } else { copy beam_list }),
+    saved_list: Frozen.of(saved_list),
     own_texts: [Frozen.of(copy beam_list)],
   }
 }

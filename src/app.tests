@@ -25,12 +25,9 @@ test "a saved list opens with its own bands, even if others would meet more dema
   expect app.plan.service.loads == [5, 0, 0, 0] and not app.has_unsaved_changes()
 }
 
-test "better bands are looked for if the list was edited, or the towns load it differently" {
+test "better bands are looked for all over the map if any band is blank or breaks a rule" {
   list = format_beam_list(Plan(Frozen.of(two_towns), poor_layout()))
-  app = each(
-    App(two_towns, list.replace("A,5,", "A,,")),
-    App([town(0, 0, 6), town(500, 0, 70)], list),
-  )
+  app = App(two_towns, list.replace("500,900,10,100,A,", "500,900,10,100,{each("", "none", "B")},"))
   expect app.plan.service.loads == [0, 70, 0, 0] and app.has_unsaved_changes()
 }
 

@@ -39,7 +39,9 @@ test "a band is blank only if its cell is empty or has just spaces" {
   expect parse_beam_list(list).has_blank_band == is_blank
 }
 
-test "a list may be empty" { expect parse_beam_list(each("", "\n", header)).layout == Layout {} }
+test "a list may be empty" {
+  expect parse_beam_list(each("", "\n", header)).layout == Layout {}
+}
 
 test "settings have a row of their own only if there's no beam to carry them" {
   expect format_beam_list(Plan(Frozen.of([]), layout_of([], 3, 9))) == "{header},,,,,,,3,9\n"
