@@ -339,3 +339,25 @@ test "better bands are looked for if one is blank, or they break a rule" {
   write_files(close_towns, rival_list("{first},900", "{second},0"))
   expect run_with_keys("sq") == 0 and Fs.files["beams.csv"] == rival_list("none,0", "A,200")
 }
+
+const row_of_towns = "{town_header}Ash,0,0,100\nBirch,50,0,500\nCedar,100,0,900\nDale,150,0,900\n"
+
+test "an edit doesn't cut off a town two beams away, for no gain" {
+  write_files(
+    row_of_towns,
+    list_header + """
+      1,0,0,10,1000,none,0,1,50
+      2,50,0,10,1000,A,500,1,50
+      3,100,0,10,1000,none,0,1,50
+      4,150,0,10,1000,A,900,1,50
+      """,
+  )
+  expect run_with_keys("\tc50\rsq") == 0
+  expect Fs.files["beams.csv"] == list_header + """
+    1,0,0,10,1000,A,100,1,50
+    2,50,0,10,50,none,0,1,50
+    3,100,0,10,1000,none,0,1,50
+    4,150,0,10,1000,A,900,1,50
+
+    """
+}
