@@ -16,6 +16,7 @@
 10. Moving one Mbps to a town that's short would always leave the giver worse off than the receiver was. Of two towns with equal fractions, the earlier in the file counts as worse off.
 11. A beam's band never changes while it's pinned, and only the planner unpins it.
 12. A list whose bands are all given and break no rule opens with those bands, whatever the towns want.
+13. An edit changes a beam's band only if it has to, or the plan would be worse without that change.
 
 ## Other rules
 - The separation is measured between the edges of spots.
@@ -26,7 +27,8 @@
 - A new plan has 4 bands and a separation of 50 km. There can be 1 to 26 bands, and their colors repeat after 8.
 - The first beam has 1,000 Mbps, and later ones copy the selected beam's capacity. A narrow beam's radius starts at 3 steps, and a wide one's at 8.
 - A new beam gets the lowest free number, and beams never change their numbers.
-- Unpinned beams keep their bands through an edit, unless they clash, or other bands are better. Better bands meet more Mbps of the minimums, then more demand, and then leave fewer beams out. Fairness alone never changes a band. Each trade of bands among neighbors has to gain by itself, so a gain in one place never brings an unrelated loss in another. When a beam is moved or resized into a clash, it's the first to give way, unless it's pinned.
+- Unpinned beams keep their bands through an edit, unless they clash, or other bands are better. Better bands meet more Mbps of the minimums, then more demand, and then leave fewer beams out. Fairness alone never changes a band. When a beam is moved or resized into a clash, it's the first to give way, unless it's pinned.
+- Rule 13 counts `none` as a band, and a new beam as having had none. It also holds when better bands are looked for on opening, for the bands that were listed.
 - Pinning and unpinning look for better bands, as every edit does, so either may change the bands of unpinned beams.
 - An edit that's refused because of pins leaves nothing to undo. If it was a setting, its box stays open.
 - A pin's `*` isn't shown in the list of towns, or among the neighbors that keep a beam from having a band.

@@ -71,7 +71,13 @@ The town file may have a column `minimum_mbps`, from 0 to the town's demand. A b
 
 Each town is served what it would get if Mbps were handed out one at a time, each to the worst-off town that can get it without any town getting less. Towns below their minimum are worst off, by the fraction of it that they have. The others go by the fraction that they have of their demand beyond the minimum, and ties go to the town that's earlier in the file. So one beam over these three gives them 800, 250 and 100 if it carries 1,150 Mbps, and 300, 0 and 50 if it carries 350.
 
-The screen counts the towns that are below their minimum, and lists them first. Bands that aren't pinned are chosen to meet the most Mbps of the minimums, and then the most demand. A list that opens with its own bands (see Files) keeps them until the next edit, even if minimums were added since.
+The screen counts the towns that are below their minimum, and lists them first.
+
+## How bands are chosen
+
+Bands that aren't pinned are chosen to meet the most Mbps of the minimums, then the most demand, and then to leave the fewest beams out. A list that opens with its own bands (see Files) keeps them until the next edit, even if minimums were added since.
+
+An edit changes a beam's band only if it has to, or the plan would be worse without that change. Take any beam whose band changed, counting `none` as a band, and put its old one back, along with those of just the beams that must then go back to avoid a clash. Either that can't be done, or it makes the plan worse.
 
 ## The report
 
@@ -139,6 +145,7 @@ These are proved of saving (src/saving.stet, src/main.stet):
 These are only tested:
 - That each town gets just what handing out one Mbps at a time would give it, against a plain model, and that minimums and fairness change no beam's load (src/fair_shares.tests).
 - That every edit looks for better bands, that the search changes them only for the better in each part of the map, and that an unpinned beam that's moved into a clash gives way (src/app.tests, src/band_search.tests).
+- That an edit changes a band only if it has to, or the plan would be worse, against a plain model of putting each band back (src/retuning.tests).
 - That only `p` pins a beam, how a pin is shown and saved, and that a refused edit changes nothing (src/pins.tests, src/beam_list.tests, src/sessions.tests).
 - That a list opens as it would without its blank rows, and keeps its bands in another form, such as with CRLF (src/app.tests).
 - How good the search is. It's of limited length, and may miss the best choice. It matches an exhaustive search on 100 maps of 8 beams without minimums and 100 with them, both with no pins and with a few, and finds the best bands on large maps that are made of small, separate groups of rivals.

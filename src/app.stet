@@ -75,7 +75,10 @@ pub fn App.new(take town_list: List<Town>, beam_list: Str) -> App {
   list = parse_beam_list(beam_list)
   var layout = copy list.layout
   settle_bands(edit layout)
-  if list.has_blank_band or layout != list.layout { improve_bands(towns.value, edit layout) }
+  if list.has_blank_band or layout != list.layout {
+    improve_bands(towns.value, edit layout, list.layout.beams)
+  }
+
   saved_list = without_blank_rows(beam_list) catch _ { panic("it has just been parsed") }
   App {
     plan: Frozen.of(Plan(towns, layout)),
@@ -132,20 +135,20 @@ fn App.replan(edit self, take layout: Layout, selected: Size) {
   claim @plan == old @plan or differ_only_in_bands(@plan.layout, old layout)
 
   if layout == @plan.layout { return }
-  towns = @plan.towns
-  plan = cores.compute(() => Frozen.of(plan_with_search(towns, layout))) else return
+  before = @plan
+  plan = cores.compute(() => Frozen.of(plan_with_search(before.value, layout))) else return
   @past.push(@snapshot())
   @undone.clear()
   (@plan, @selected) = (plan, min(selected, max(layout.beams.size - 1, 0)))
 }
 
-fn plan_with_search(towns: Frozen<List<Town>>, wanted: Layout) -> Plan {
+fn plan_with_search(before: Plan, wanted: Layout) -> Plan {
   proved require pins_fit(wanted)
-  claim result.towns == towns, differ_only_in_bands(result.layout, wanted)
+  claim result.towns == before.towns, differ_only_in_bands(result.layout, wanted)
 
   var layout = wanted
-  improve_bands(towns.value, edit layout)
-  Plan(towns, layout)
+  improve_bands(before.towns.value, edit layout, before.layout.beams)
+  Plan(before.towns, layout)
 }
 
 // The first town that's left short, or the first in the file if all are served.

@@ -4,7 +4,7 @@ import graph { UnionFind }
 import random
 import ./bands { differ_only_in_bands, pins_fit, settle_bands }
 import ./layout { Band, Beam, Layout }
-import ./market { Market }
+import ./market { Market, Reading }
 import ./towns { Town, max_mbps }
 
 // The search runs after each key, so it's limited to about this many visits to a beam or a link for
@@ -40,60 +40,145 @@ type Search {
   lone_loads: List<Score>,
 }
 
+type Readings { minimums: Reading, demand: Reading }
+
 // Bands change only for the better: for more of the minimums, then more demand, and then fewer
-// beams left out. So colors don't jump about while the planner nudges a beam. The search wanders
-// all over the map, so each trade that it finds is judged by itself, and a gain in one place can't
-// pay for a loss in another.
-pub fn improve_bands(towns: [Town], edit layout: Layout) {
+// beams left out. So colors don't jump about while the planner nudges a beam. `earlier` has the
+// beams as they were before the edit, or as they were listed.
+pub fn improve_bands(towns: [Town], edit layout: Layout, earlier: [Beam]) {
   proved require pins_fit(layout)
   claim differ_only_in_bands(layout, old layout)
 
   settle_bands(edit layout)
-  if count_with_band(layout.beams) == layout.beams.size { return }
 
-  search = Search(towns, layout)
-  for goal in Goal.all {
-    search.take_gains(edit layout, search.anneal(goal, layout.beams))
-  }
+  former = former_beams(layout.beams, earlier)
+  is_any_left_out = count_with_band(layout.beams) < layout.beams.size
+  retuned = positions_where(
+    former.size,
+    at => former[at].band is not none and former[at].band != layout.beams[at].band,
+  )
+  if not is_any_left_out and retuned.is_empty() { return }
+
+  // If every beam has a band, no choice serves more, so the towns needn't be measured.
+  search = Search(if is_any_left_out { towns } else { [] }, layout)
+  if is_any_left_out { search.explore(edit layout) }
+  search.undo_needless_changes(edit layout, former)
+}
+
+// What each of these beams was earlier. One that's new had no band.
+fn former_beams(beams: [Beam], earlier: [Beam]) -> List<Beam> {
+  by_number = Map.of(earlier, beam => (beam.number, beam))
+  beams.map(beam => by_number.get(beam.number) else Beam { ..beam, band: none, is_pinned: false })
+}
+
+fn Search.explore(self, edit layout: Layout) {
+  claim differ_only_in_bands(layout, old layout)
+
+  for goal in Goal.all { @take_gains(edit layout, @anneal(goal, layout.beams)) }
 
   // A trade that gives up a minimum is refused until another has met it, so it gets a second
   // chance.
-  if not search.minimums.towns.is_empty() {
-    search.take_gains(edit layout, search.anneal(:most_served, layout.beams))
+  if not @minimums.towns.is_empty() {
+    @take_gains(edit layout, @anneal(:most_served, layout.beams))
   }
 
-  search.take_gains(edit layout, search.sweep(layout.beams))
-
-  // Taking one trade without another may have left a band free.
-  settle_bands(edit layout)
+  @take_gains(edit layout, @sweep(layout.beams))
 }
 
+// The search wanders all over the map, so each trade that it finds is judged by itself, and a gain
+// in one place can't pay for a loss in another.
 fn Search.take_gains(self, edit layout: Layout, found: [Beam]) {
   claim differ_only_in_bands(layout, old layout)
 
-  var minimums = @minimums.read(layout.beams), demand = @demand.read(layout.beams)
+  var readings = @read(layout.beams)
   for trade in @trades(layout.beams, found) {
     // Nothing is gained unless a beam that was left out gets a band.
     if trade.all(at => layout.beams[at].band is not none) { continue }
 
-    // Only unpinned beams' bands are taken, so the claim doesn't depend on what the search does.
-    var trial = layout
-    for at in trade {
-      if not trial.beams[at].is_pinned { trial.beams[at].band = found[at].band }
+    trial = with_bands(layout, trade, trade.map(at => found[at].band))
+    readings = @judge(readings, layout.beams, trial.beams, allows_tie: false) else continue
+    layout = trial
+  }
+}
+
+// Only unpinned beams' bands are taken, so the claim doesn't depend on what the search does.
+fn with_bands(take layout: Layout, positions: [Size], bands: [Band?]) -> Layout {
+  claim differ_only_in_bands(result, old layout)
+
+  for index, at in positions {
+    if not layout.beams[at].is_pinned { layout.beams[at].band = bands[index] }
+  }
+
+  layout
+}
+
+fn Search.read(self, beams: [Beam]) -> Readings {
+  Readings { minimums: @minimums.read(beams), demand: @demand.read(beams) }
+}
+
+// Takes the readings for `before`, and returns those for `after` if it's the better choice.
+fn Search.judge(self, now: Readings, before: [Beam], after: [Beam], allows_tie: Bool) -> Readings? {
+  margin = if allows_tie { 0 } else { 1 }
+  least = (now.minimums.served, now.demand.served, count_with_band(before) + margin)
+
+  // Most changes can be refused without the time that a flow takes.
+  (most_demand, working) = (now.demand.ceiling(before, after), count_with_band(after))
+  if (now.minimums.ceiling(before, after), most_demand, working) < least { return none }
+  minimums = @minimums.read(after)
+  if (minimums.served, most_demand, working) < least { return none }
+  demand = @demand.read(after)
+  if (minimums.served, demand.served, working) < least { return none }
+
+  Readings { minimums, demand }
+}
+
+// Gives each beam its former band back, unless that can't be done or makes the plan worse. One
+// beam's return may let another go back, so this repeats until none can. It ends, since each round
+// leaves a better plan, or one as good with fewer changes.
+fn Search.undo_needless_changes(self, edit layout: Layout, former: [Beam]) {
+  proved require pins_fit(layout)
+  claim differ_only_in_bands(layout, old layout)
+
+  // A beam that was moved into a clash is the first to give way, so its turn is last.
+  turns =
+    List.filled_by(former.size, at => at).sorted_by(at => former[at].spot != layout.beams[at].spot)
+  old_bands = former.map(beam => beam.band)
+  loop {
+    // Making one change without another may have left a band free.
+    settle_bands(edit layout)
+    var readings = @read(layout.beams), is_done = true
+    for first in turns {
+      if layout.beams[first].band == old_bands[first] { continue }
+      returning = @must_go_back(first, layout.beams, old_bands) else continue
+      trial = with_bands(layout, returning, returning.map(at => old_bands[at]))
+
+      // Only a beam that gets a band again can make up for one that loses its own.
+      if returning.any(at => layout.beams[at].band is none) {
+        readings = @judge(readings, layout.beams, trial.beams, allows_tie: true) else continue
+      } else if returning.any(at => old_bands[at] is none) {
+        continue
+      }
+
+      (layout, is_done) = (trial, false)
     }
 
-    // Most trades can be refused without the time that a flow takes.
-    (before, after) = (layout.beams, trial.beams)
-    best = (minimums.served, demand.served, count_with_band(before))
-    (most_demand, working) = (demand.ceiling(before, after), count_with_band(after))
-    if (minimums.ceiling(before, after), most_demand, working) <= best { continue }
-    new_minimums = @minimums.read(after)
-    if (new_minimums.served, most_demand, working) <= best { continue }
-    new_demand = @demand.read(after)
-    if (new_minimums.served, new_demand.served, working) <= best { continue }
-
-    (layout, minimums, demand) = (trial, new_minimums, new_demand)
+    if is_done { return }
   }
+}
+
+// The beams that have to go back to their old bands if `first` does, or none if they can't.
+fn Search.must_go_back(self, first: Size, beams: [Beam], old_bands: [Band?]) -> List<Size>? {
+  var returning = Set.of([first]), waiting: List<Size> = [first]
+  while waiting.pop() is some(at) {
+    band = old_bands[at] else continue
+    if band >= @band_count { return none }
+    for near in @neighbors[at] {
+      if beams[near].band == some(band) and returning.add(near) { waiting.push(near) }
+      if old_bands[near] == some(band) and returning.has(near) { return none }
+    }
+  }
+
+  returning.keys()
 }
 
 // Groups the beams whose bands differ into trades, each of which can be made without the others and

@@ -2,8 +2,9 @@ import ./plan { Plan }
 import ./samples { SmallBeam, SmallTown, beam, beams_from, layout_of, pinned, town, towns_from }
 import ./service { divide_demand }
 
-fn searched(towns: [Town], take layout: Layout) -> Plan {
-  improve_bands(towns, edit layout)
+fn searched(towns: [Town], start: Layout) -> Plan {
+  var layout = start
+  improve_bands(towns, edit layout, start.beams)
   plan = Plan(Frozen.of(copy towns), layout)
   expect plan.layout == layout  // The search left nothing for the plan to mend.
   plan
@@ -248,4 +249,20 @@ test "a valuable beam moves to another band, to make room for one beside a pin" 
   ]
   towns = [town(40, 0, 90), town(70, 0, 100_000), town(80, 0, 10)]
   expect searched(towns, layout_of(beams, 2, 50)).service.loads == [0, 90, 100_000, 0]
+}
+
+test "of two beams that could go back to one band, the one that was moved gives way" {
+  moved = each(0, 1)
+  var earlier = layout_of([beam(0, 0, 5, band: 0), beam(9, 0, 5, band: 0)], 3)
+  earlier.beams[moved].spot.center.y = 500
+  var layout = layout_of([beam(0, 0, 5, band: 1), beam(9, 0, 5, band: 2)], 3)
+  improve_bands([], edit layout, earlier.beams)
+  expect layout.beams[moved].band != some(0) and layout.beams[1 - moved].band == some(0)
+}
+
+// The third beam clashes only with the second, which has to give way to the first anyway.
+test "a beam keeps its band if the one that it clashed with gives way" {
+  row = [beam(0, 0, 5, band: 2), beam(9, 0, 5, band: 2), beam(18, 0, 5, band: 2)]
+  expect searched([], layout_of(row, 3)).layout.beams.map(one => one.band)
+    == [some(2), some(0), some(2)]
 }
