@@ -126,3 +126,14 @@ test "the help gives the key and the mark, and all of it fits" {
     each("╭ Keys", "n w add", "p pin it to its band", "3B* pinned", "[3B] selected", "Esc close")
   )
 }
+
+test "pinning changes no band, though others would be better, and unpinning looks for those" {
+  towns: List<Town> = [town(0, 0, 900), town(40, 0, 200, minimum: 200), town(500, 0, 100)]
+  var app = opened(towns, 1, ["A", "none", "A"])
+  expect press(edit app, "\t\tp").contains("Served 1,000 of") and tags(app) == "1A 2! 3A*"
+  expect press(edit app, "p").contains("Served 300 of") and tags(app) == "1! 2A 3A"
+  expect press(edit app, "u").contains("Served 1,000 of") and tags(app) == "1A 2! 3A*"
+  expect press(edit app, "u").contains("Served 1,000 of") and tags(app) == "1A 2! 3A"
+  expect press(edit app, "r").contains("Served 1,000 of") and tags(app) == "1A 2! 3A*"
+  expect press(edit app, "r").contains("Served 300 of") and tags(app) == "1! 2A 3A"
+}
