@@ -197,7 +197,17 @@ fn App.reshape(edit self, spot: Spot) {
   @replan(layout, @selected)
 }
 
+spec fn has_same_bands(after: Layout, before: Layout) -> Bool {
+  after.beams.size == before.beams.size
+    and every at, beam in before.beams { after.beams[at].band == beam.band }
+}
+
 pub fn App.toggle_pin(edit self) {
+  // Pinning changes no band, and nothing that any beam carries.
+  claim if (old self).selected_beam() is some(chosen) and not chosen.is_pinned {
+    has_same_bands(@plan.layout, old @plan.layout) and @plan.service == old @plan.service
+  }
+
   beam = @selected_beam() else return
   if beam.band is none { return @warn("There's no band to pin.") }
   var layout = @plan.layout
