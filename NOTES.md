@@ -17,6 +17,7 @@
 11. A beam's band never changes while it's pinned, and only the planner unpins it.
 12. A list whose bands are all given and break no rule opens with those bands, whatever the towns want.
 13. An edit changes a beam's band only if it has to, or the plan would be worse without that change.
+14. Pinning a beam changes no band and no load.
 
 ## Other rules
 - The separation is measured between the edges of spots.
@@ -29,7 +30,6 @@
 - A new beam gets the lowest free number, and beams never change their numbers.
 - Unpinned beams keep their bands through an edit, unless they clash, or other bands are better. Better bands meet more Mbps of the minimums, then more demand, and then leave fewer beams out. Fairness alone never changes a band. When a beam is moved or resized into a clash, it's the first to give way, unless it's pinned.
 - Rule 13 counts `none` as a band, and a new beam as having had none. It also holds when better bands are looked for on opening, for the bands that were listed.
-- Pinning and unpinning look for better bands, as every edit does, so either may change the bands of unpinned beams.
 - An edit that's refused because of pins leaves nothing to undo. If it was a setting, its box stays open.
 - A pin's `*` isn't shown in the list of towns, or among the neighbors that keep a beam from having a band.
 - Each town is served what it would get if Mbps were handed out one at a time, each to the worst-off town that can get it without any town getting less.

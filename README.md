@@ -54,7 +54,7 @@ The second file is the beam list, which `s` saves. Name one that doesn't exist t
 
 ## Pins
 
-An edit in one place can change the bands of beams elsewhere, which would interrupt a beam that's in service. `p` pins the selected beam to the band that it has, and `p` again unpins it. Both are edits, with undo and redo. A beam with no band can't be pinned, and a new one starts unpinned.
+An edit in one place can change the bands of beams elsewhere, which would interrupt a beam that's in service. `p` pins the selected beam to the band that it has, and `p` again unpins it. Both are edits, with undo and redo. Pinning changes no band and no load, but unpinning looks for better bands, as other edits do. A beam with no band can't be pinned, and a new one starts unpinned.
 
 A pinned beam can still be moved, resized, removed or given another capacity. It keeps its band even where other bands would meet more of the minimums or more demand. Unpinned beams give way to it, and the best bands for them are looked for around the pins. It has a `*` on the map and in the table of beams, as in `5C*`. The report follows the pins, but has no `*`.
 
@@ -75,7 +75,7 @@ The screen counts the towns that are below their minimum, and lists them first.
 
 ## How bands are chosen
 
-Bands that aren't pinned are chosen to meet the most Mbps of the minimums, then the most demand, and then to leave the fewest beams out. A list that opens with its own bands (see Files) keeps them until the next edit, even if minimums were added since.
+Bands that aren't pinned are chosen to meet the most Mbps of the minimums, then the most demand, and then to leave the fewest beams out. A list that opens with its own bands (see Files) keeps them until the next edit other than pinning, even if minimums were added since.
 
 An edit changes a beam's band only if it has to, or the plan would be worse without that change. Take any beam whose band changed, counting `none` as a band, and put its old one back, along with those of just the beams that must then go back to avoid a clash. Either that can't be done, or it makes the plan worse.
 
@@ -132,6 +132,7 @@ These are proved of opening and editing a plan:
 - Apart from that search, working out a plan takes a band away only if a close neighbor has it too, or the band no longer exists.
 - Choosing bands never changes a pinned beam's band, or adds or drops a pin. So a list opens with the pins that were read from it, on their bands.
 - A pinned beam keeps its band through an edit. That's proved of the step that applies edits, for each beam that's still pinned afterwards. It's only tested that every edit uses that step, that only `p` drops a pin, and that undo and redo keep pins on their bands.
+- Pinning a beam changes no beam's band or load, and nothing that a town is served.
 - No plan has two pins too close on one band, or a pin on a band that doesn't exist. The check on pins finds just those two faults. That nothing else is refused because of pins is only tested.
 - A new beam gets the lowest number that's free.
 - A list opens with the bands that were read from it, whatever the towns want, if none was blank and they break no rule.
@@ -144,7 +145,7 @@ These are proved of saving (src/saving.stet, src/main.stet):
 
 These are only tested:
 - That each town gets just what handing out one Mbps at a time would give it, against a plain model, and that minimums and fairness change no beam's load (src/fair_shares.tests).
-- That every edit looks for better bands, that the search changes them only for the better in each part of the map, and that an unpinned beam that's moved into a clash gives way (src/app.tests, src/band_search.tests).
+- That every edit but pinning looks for better bands, that the search changes them only for the better in each part of the map, and that an unpinned beam that's moved into a clash gives way (src/app.tests, src/band_search.tests).
 - That an edit changes a band only if it has to, or the plan would be worse, against a plain model of putting each band back (src/retuning.tests).
 - That only `p` pins a beam, how a pin is shown and saved, and that a refused edit changes nothing (src/pins.tests, src/beam_list.tests, src/sessions.tests).
 - That a list opens as it would without its blank rows, and keeps its bands in another form, such as with CRLF (src/app.tests).

@@ -124,8 +124,18 @@ spec fn retunes_no_pin(after: Layout, before: Layout) -> Bool {
   }
 }
 
-// Every edit goes through here. A large plan takes a while, so it's worked out on another thread.
-// A signal can then drop the edit at once, which leaves main time to print the unsaved list.
+// Every edit ends here.
+fn App.adopt(edit self, take plan: Frozen<Plan>, selected: Size) {
+  proved require retunes_no_pin(plan.layout, @plan.layout)
+
+  @past.push(@snapshot())
+  @undone.clear()
+  (@selected, @plan) = (min(selected, max(plan.layout.beams.size - 1, 0)), plan)
+}
+
+// Every edit but pinning looks for better bands. A large plan takes a while, so it's worked out on
+// another thread. A signal can then drop the edit at once, which leaves main time to print the
+// unsaved list.
 fn App.replan(edit self, take layout: Layout, selected: Size) {
   proved require pins_fit(layout), retunes_no_pin(layout, @plan.layout)
   claim retunes_no_pin(@plan.layout, old @plan.layout)
@@ -137,9 +147,7 @@ fn App.replan(edit self, take layout: Layout, selected: Size) {
   if layout == @plan.layout { return }
   before = @plan
   plan = cores.compute(() => Frozen.of(plan_with_search(before.value, layout))) else return
-  @past.push(@snapshot())
-  @undone.clear()
-  (@plan, @selected) = (plan, min(selected, max(layout.beams.size - 1, 0)))
+  @adopt(plan, selected)
 }
 
 fn plan_with_search(before: Plan, wanted: Layout) -> Plan {
@@ -210,8 +218,12 @@ pub fn App.toggle_pin(edit self) {
 
   beam = @selected_beam() else return
   if beam.band is none { return @warn("There's no band to pin.") }
+  if not beam.is_pinned {
+    return @adopt(Frozen.of(@plan.with_pin(@selected)), @selected)
+  }
+
   var layout = @plan.layout
-  layout.beams[@selected].is_pinned = not beam.is_pinned
+  layout.beams[@selected].is_pinned = false
   @replan(layout, @selected)
 }
 

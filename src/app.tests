@@ -1,7 +1,9 @@
 import random
 import tasks
 import ./layout { Band, BandCount }
-import ./samples { SmallBeam, SmallTown, beam, beams_from, layout_of, town, towns_from, with_pins }
+import ./samples {
+  SmallBeam, SmallTown, beam, beams_from, layout_of, pinned, town, towns_from, with_pins,
+}
 
 // Opens a list that was saved with these bands, which needn't be the best ones.
 fn opened(towns: [Town], layout: Layout) -> App {
@@ -106,7 +108,7 @@ test "any list whose bands keep the rules opens with them, in any form and over 
   expect app.has_unsaved_changes() == (format_beam_list(app.plan.value) != list)
 }
 
-type Edit = add | remove | move | resize | set_capacity | set_separation | pin
+type Edit = add | remove | move | resize | set_capacity | set_separation | unpin
 
 fn App.make(edit self, change: Edit) {
   @typed = "7"
@@ -117,17 +119,20 @@ fn App.make(edit self, change: Edit) {
     :resize => @resize_beam(1)
     :set_capacity => @enter_setting(:capacity)
     :set_separation => @enter_setting(:separation)
-    :pin => @toggle_pin()
+    :unpin => @toggle_pin()
   }
 }
 
-test "every edit looks for better bands, and undo brings back the old ones" {
-  var app = opened(two_towns, poor_layout())
+test "every edit but pinning looks for better bands, and undo brings back the old ones" {
+  change = each(Edit.all)
+  var layout = poor_layout()
+  if change == :unpin { layout.beams[2] = pinned(layout.beams[2], 0) }
+  var app = opened(two_towns, layout)
   app.select_next(2)
-  app.make(each(Edit.all))
+  app.make(change)
   expect app.plan.service.served[1] == 70
   app.undo()
-  expect app.plan == opened(two_towns, poor_layout()).plan
+  expect app.plan == opened(two_towns, layout).plan
 }
 
 // Opens pairs of beams that are far apart. Each pair are rivals for the only band, which the

@@ -60,6 +60,15 @@ pub fn Plan.new(take towns: Frozen<List<Town>>, wanted: Layout) -> Plan {
   Plan { towns, layout, service, short_towns }
 }
 
+// The same plan with one more beam pinned. Nothing has to be worked out again.
+pub fn Plan.with_pin(self, at: Size) -> Plan {
+  require at < @layout.beams.size, @layout.beams[at].band is not none
+
+  var layout = @layout
+  layout.beams[at].is_pinned = true
+  Plan { ..self, layout }
+}
+
 fn rank_shortfalls(service: Service, towns: [Town]) -> List<Size> {
   require service.served.size == towns.size, service.unserved.size == towns.size
   proved require every mbps in service.unserved { mbps <= max_mbps }
