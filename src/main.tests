@@ -361,3 +361,36 @@ test "an edit doesn't cut off a town two beams away, for no gain" {
 
     """
 }
+
+// One beam that's too small for Ash and Birch, whose rows end with these cells.
+fn write_minimums(headings: Str, ash: Str = "600", birch: Str = "0") {
+  write_files(
+    "name,x_km,y_km,demand_mbps,{headings}\nAsh,0,0,1000,{ash}\nBirch,1,0,500,{birch}\n",
+    "{list_header}1,0,0,10,600,A,600,1,50\n",
+  )
+}
+
+test "a misspelled heading for the minimums is refused, with or without the report" {
+  heading = each("Minimum_Mbps", "MINIMUM", "Promised minimum (Mbps)")
+  write_minimums(heading)
+  exit_code = if each(true, false) { run_report() } else { run_with_keys("q") }
+  expect exit_code == 1 and was_logged(heading) and was_logged("minimum_mbps")
+  expect Stdout.out == ""
+}
+
+test "another column about minimums is ignored, if the right one is there" {
+  write_minimums("minimum_mbps,old_minimum", "600,0", "0,500")
+  expect run_report() == 0
+  expect Stdout.out
+    == "{report_header}Ash,1000,600,600,400,0,beams full,1A:600\nBirch,500,0,0,500,0,beams full,\n"
+}
+
+test "a heading that doesn't have the word minimum goes unnoticed" {
+  write_minimums("min_mbps")
+  expect run_report() == 0
+  expect Stdout.out == report_header + """
+    Ash,1000,0,400,600,0,beams full,1A:400
+    Birch,500,0,200,300,0,beams full,1A:200
+
+    """
+}
