@@ -44,3 +44,41 @@ test "any other minimum is reported with its line and column" {
   problem = problem_with("{promising_header}Ash,0,0,100,{cell}\nElm,0,0,1,1\n")
   expect problem.contains("line 2") and problem.contains("minimum_mbps")
 }
+
+// What may stand around the word in a heading.
+table Affix  | text: Str {
+  nothing    | ""
+  space      | " "
+  tab        | "\t"
+  hard_space | "\u{a0}"
+  line_break | "\n"
+  unit       | "_mbps"
+  loud_unit  | "_Mbps"
+  words      | " per town (Mbps)"
+}
+
+test "a column with minimum in its heading is read or refused, and never ignored" (
+  before: Affix,
+  capitals: List<Bool>,
+  after: List<Affix>,
+  column: u8,
+  has_byte_order_mark: Bool,
+) {
+  var heading = copy before.text
+  for at, letter in "minimum".bytes {
+    heading.push(if capitals.get(at) == some(true) { letter.upper_ascii() } else { letter })
+  }
+
+  for affix in after.first_items(2) { heading.add(affix.text) }
+  var headings: List<Text> = ["name", "x_km", "y_km", "demand_mbps"]
+  var cells: List<Text> = ["Ash", "0", "0", "100"]
+  headings.insert(column % 5, "\"{heading}\"")
+  cells.insert(column % 5, "60")
+  mark = if has_byte_order_mark { "\u{feff}" } else { "" }
+  text = "{mark}{headings.join(",")}\n{cells.join(",")}\n"
+  if heading.trim_chars(ascii_set(" \t")) == "minimum_mbps" {
+    expect parse_towns(text)[0].minimum == 60
+  } else {
+    expect problem_with(text).contains("minimum_mbps")
+  }
+}
