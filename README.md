@@ -62,7 +62,7 @@ Pins don't give way to each other. A move, a resize or a separation that would p
 
 ## Minimums and shortfalls
 
-The town file may have a column `minimum_mbps`, from 0 to the town's demand. A blank cell means 0.
+The town file may have a column `minimum_mbps`, from 0 to the town's demand. A blank cell means 0. If a file has no such column, but has a heading that contains "minimum" in any case of letters, it's refused with exit code 1. Only that word is looked for, so a heading such as `min_mbps` still goes unnoticed, and no town gets a minimum.
 
     name,x_km,y_km,demand_mbps,minimum_mbps
     Ash,0,0,1000,600
@@ -148,6 +148,7 @@ These are only tested:
 - That every edit but pinning looks for better bands, that the search changes them only for the better in each part of the map, and that an unpinned beam that's moved into a clash gives way (src/app.tests, src/band_search.tests).
 - That an edit changes a band only if it has to, or the plan would be worse, against a plain model of putting each band back (src/retuning.tests).
 - That only `p` pins a beam, how a pin is shown and saved, and that a refused edit changes nothing (src/pins.tests, src/beam_list.tests, src/sessions.tests).
+- That a misspelled heading for the minimums is refused (src/towns.tests).
 - That a list opens as it would without its blank rows, and keeps its bands in another form, such as with CRLF (src/app.tests).
 - How good the search is. It's of limited length, and may miss the best choice. It matches an exhaustive search on 100 maps of 8 beams without minimums and 100 with them, both with no pins and with a few, and finds the best bands on large maps that are made of small, separate groups of rivals.
 - What each key asks for, undo, and the text of the screen, the report and the files. After generated keys, the table of beams, the saved list and a plain model have to agree, the list has to open as the same plan, and the plan has to show as unsaved just when quitting would lose something (src/sessions.tests).

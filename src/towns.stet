@@ -19,10 +19,30 @@ data Row { name: Name, x_km: Coordinate, y_km: Coordinate, demand_mbps: Mbps, mi
 
 Row is csv.Csv
 
+const minimum_column = "minimum_mbps"
+
+// What `trim_cells` takes from around a heading.
+const padding = ascii_set(" \t")
+
+pub type MisspelledMinimum { heading: Text }
+
+pub MisspelledMinimum is Shown {
+  fn text(self) -> LogLine { "the heading {@heading} should be {minimum_column}" }
+}
+
+// The column of minimums may be missing, so a slip in its heading would drop every one.
+fn check_minimum_heading(headings: [Text]) {
+  if headings.any(heading => heading.trim_chars(padding) == minimum_column) { return }
+  heading = headings.first_where(heading => heading.lower_ascii().contains("minimum")) else return
+  fail MisspelledMinimum { heading: heading.trim_chars(padding) }
+}
+
 // Columns may come in any order, and those that aren't needed are ignored.
 pub fn parse_towns(text: Str) -> List<Town> {
-  options = csv.RecordOptions { trim_cells: true, allow_missing: ["minimum_mbps"] }
-  rows = csv.decode<Row>(text, csv.guess_separator(text), options)
+  separator = csv.guess_separator(text)
+  check_minimum_heading(csv.named_reader(text, separator).names)
+  options = csv.RecordOptions { trim_cells: true, allow_missing: [minimum_column] }
+  rows = csv.decode<Row>(text, separator, options)
   rows.map(row => Town {
     name: row.name,
     place: Point { x: row.x_km, y: row.y_km },
