@@ -266,3 +266,16 @@ test "a beam keeps its band if the one that it clashed with gives way" {
   expect searched([], layout_of(row, 3)).layout.beams.map(one => one.band)
     == [some(2), some(0), some(2)]
 }
+
+// In each group, the second beam only repeats the first, and must leave its band to the third.
+test "beams that carry nothing don't keep bands that others need, in hundreds of groups" {
+  (group_count, total) = each((200, 220_000), (600, 660_000))
+  var towns = List<Town>(), beams = List<Beam>()
+  for group in 0..group_count {
+    (x, y) = (group % 25 * 500, group / 25 * 500)
+    towns += [town(x, y, 900), town(x + 40, y, 200)]
+    beams += [beam(x, y, 10, 1000), beam(x, y, 20, 1000), beam(x + 40, y, 10, 1000)]
+  }
+
+  expect searched(towns, layout_of(beams, 2, 50)).service.served.sum() == total
+}
