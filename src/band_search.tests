@@ -279,3 +279,40 @@ test "beams that carry nothing don't keep bands that others need, in hundreds of
 
   expect searched(towns, layout_of(beams, 2, 50)).service.served.sum() == total
 }
+
+// Up to eight beams that crowd over a few towns, with some pins.
+fn small_group(edit rng: random.Rng, band_count: Int, has_minimums: Bool) -> (List<Town>, Layout) {
+  (towns, map) = small_map(edit rng, has_minimums)
+  var group = layout_of(map.beams[..2 + rng.below(7)], band_count, map.separation)
+  for edit one in group.beams { one.capacity = rng.below(300) }
+  pin_some(edit rng, edit group, rng.below(3))
+  (towns[..1 + rng.below(towns.size)], group)
+}
+
+// The map has many copies of each group, and a chain that's too long to be a small group.
+test "a small group is served as well on a large map as it is alone" (
+  seed: u64,
+  has_minimums: Bool,
+) {
+  var rng = random.new(seed), towns = List<Town>(), beams = List<Beam>()
+  band_count = 1 + rng.below(4)
+  groups = List.filled_by(12, _ => small_group(edit rng, band_count, has_minimums))
+  alone = groups.map(((own_towns, group)) => searched(own_towns, group).score())
+  var copies = List<(Size, Size, (Int, Int))>()
+  for at in 0..120 {
+    (own_towns, group) = groups[at % groups.size]
+    (east, north) = (at % 20 * 200, at / 20 * 200)
+    copies.push((beams.size, beams.size + group.beams.size, alone[at % groups.size]))
+    for one in own_towns {
+      towns.push(town(one.place.x + east, one.place.y + north, one.demand, minimum: one.minimum))
+    }
+
+    for one in group.beams {
+      beams.push(Beam { ..one, spot: one.spot.moved(east, north) else panic("it's on the map") })
+    }
+  }
+
+  beams += List.filled_by(20, at => beam(at * 5, -500, 10))
+  plan = searched(towns, layout_of(beams, band_count, 5))
+  for (first, end, least) in copies { expect merit_of_island(plan, first, end).0 >= least }
+}
