@@ -18,6 +18,7 @@
 12. A list whose bands are all given and break no rule opens with those bands, whatever the towns want.
 13. An edit changes a beam's band only if it has to, or the plan would be worse without that change.
 14. Pinning a beam changes no band and no load.
+15. Whenever better bands are looked for, a group of up to eight beams with no close neighbor outside it is served at least as well as it would be alone.
 
 ## Other rules
 - The separation is measured between the edges of spots.

@@ -79,6 +79,8 @@ Bands that aren't pinned are chosen to meet the most Mbps of the minimums, then 
 
 An edit changes a beam's band only if it has to, or the plan would be worse without that change. Take any beam whose band changed, counting `none` as a band, and put its old one back, along with those of just the beams that must then go back to avoid a clash. Either that can't be done, or it makes the plan worse.
 
+Whenever better bands are looked for, a group of up to eight beams with no close neighbor outside it gets the best that there are, however large the map. For larger groups the search is of limited length, and may miss the best choice.
+
 ## The report
 
 `--report` prints the plan that the screen would open with, as CSV with a row for each town. It needs no terminal, writes no file, and exits with 0 whether or not the minimums are met. The beam list has to exist. For the towns above and the beam of 350 Mbps:
@@ -150,7 +152,7 @@ These are only tested:
 - That only `p` pins a beam, how a pin is shown and saved, and that a refused edit changes nothing (src/pins.tests, src/beam_list.tests, src/sessions.tests).
 - That a misspelled heading for the minimums is refused (src/towns.tests).
 - That a list opens as it would without its blank rows, and keeps its bands in another form, such as with CRLF (src/app.tests).
-- How good the search is. It's of limited length, and may miss the best choice. It matches an exhaustive search on 100 maps of 8 beams without minimums and 100 with them, both with no pins and with a few, and finds the best bands on large maps that are made of small, separate groups of rivals.
+- How good the search is. For a group of up to eight beams, it matches an exhaustive search, and does as well on a large map as alone (src/small_groups.tests, src/band_search.tests). The limited search that larger groups rely on matches an exhaustive one on 100 maps of 8 beams without minimums and 100 with them, both with no pins and with a few.
 - What each key asks for, undo, and the text of the screen, the report and the files. After generated keys, the table of beams, the saved list and a plain model have to agree, the list has to open as the same plan, and the plan has to show as unsaved just when quitting would lose something (src/sessions.tests).
 - What the box shows and what its keys do. With generated keys, outside changes and disk faults, the file and the screen have to agree with a plain model (src/outside_changes.tests).
 - That a save survives disk faults and power cuts, and that a signal prints the unsaved list even while edits are waiting (src/saving.tests, test/large_plan.py).

@@ -1,10 +1,11 @@
-// Looks for a better choice of bands, by simulated annealing. It only proposes: a Plan settles
-// whatever comes out of here, so no rule depends on the search.
+// Looks for a better choice of bands, by simulated annealing, and exactly in small groups. It only
+// proposes: a Plan settles whatever comes out of here, so no claim depends on the search.
 import graph { UnionFind }
 import random
 import ./bands { differ_only_in_bands, pins_fit, settle_bands }
 import ./layout { Band, Beam, Layout }
 import ./market { Market, Reading }
+import ./small_groups { best_bands, max_group_size }
 import ./towns { Town, max_mbps }
 
 // The search runs after each key, so it's limited to about this many visits to a beam or a link for
@@ -61,7 +62,11 @@ pub fn improve_bands(towns: [Town], edit layout: Layout, earlier: [Beam]) {
 
   // If every beam has a band, no choice serves more, so the towns needn't be measured.
   search = Search(if is_any_left_out { towns } else { [] }, layout)
-  if is_any_left_out { search.explore(edit layout) }
+  if is_any_left_out {
+    search.explore(edit layout)
+    search.solve_small_groups(edit layout)
+  }
+
   search.undo_needless_changes(edit layout, former)
 }
 
@@ -98,6 +103,32 @@ fn Search.take_gains(self, edit layout: Layout, found: [Beam]) {
     trial = with_bands(layout, trade, trade.map(at => found[at].band))
     readings = @judge(readings, layout.beams, trial.beams, allows_tie: false) else continue
     layout = trial
+  }
+}
+
+// The walks' work is limited, so on a large map they leave most groups unvisited. But a group with
+// no neighbor outside it shares no town with the rest either, and a small one can be solved
+// exactly.
+fn Search.solve_small_groups(self, edit layout: Layout) {
+  claim differ_only_in_bands(layout, old layout)
+
+  var groups = UnionFind()
+  for at, near in @neighbors {
+    for other in near { _ = groups.union(at, other) }
+  }
+
+  group_of = groups.labels(layout.beams.size)
+  var pools_of = List.filled(group_of.size, List<Town>())
+  for run in @demand.coverage.links.chunks_by(link => link.0) {
+    (pool, beam) = run[0]
+    pools_of[group_of[beam]].push(@demand.towns[pool])
+  }
+
+  for label, members in positions_where(group_of.size, _ => true).group_by(at => group_of[at]) {
+    if members.size > max_group_size { continue }
+    group = Layout { ..layout, beams: members.map(at => layout.beams[at]) }
+    if count_with_band(group.beams) == members.size { continue }
+    layout = with_bands(layout, members, best_bands(pools_of[label], group))
   }
 }
 

@@ -10,9 +10,23 @@ fn searched(towns: [Town], start: Layout) -> Plan {
   plan
 }
 
+// Groups of more than eight beams rely on the walks alone, so those are also measured by
+// themselves.
+fn walked(towns: [Town], take layout: Layout) -> Plan {
+  settle_bands(edit layout)
+  Search(towns, layout).explore(edit layout)
+  Plan(Frozen.of(copy towns), layout)
+}
+
+fn searched_both_ways(towns: [Town], layout: Layout) -> List<Plan> {
+  [searched(towns, layout), walked(towns, layout)]
+}
+
 test "it gets out of a corner that first come, first served paints itself into" {
   row = [beam(0, 0, 6), beam(30, 0, 6), beam(10, 0, 6), beam(20, 0, 6)]
-  expect count_with_band(searched([], layout_of(row, 2)).layout.beams) == 4
+  for plan in searched_both_ways([], layout_of(row, 2)) {
+    expect count_with_band(plan.layout.beams) == 4
+  }
 }
 
 // The minimums and the demand that these towns are served.
@@ -141,7 +155,9 @@ test "it finds the best bands for any number of simple islands" (seed: u64, has_
     }
   }
 
-  expect searched(towns, layout_of(beams, band_count, 50)).score() == most
+  for plan in searched_both_ways(towns, layout_of(beams, band_count, 50)) {
+    expect plan.score() == most
+  }
 }
 
 test "the search measures what a plan would serve" (
@@ -186,11 +202,12 @@ fn small_map(edit rng: random.Rng, has_minimums: Bool) -> (List<Town>, Layout) {
   (towns, layout_of(beams, 1 + rng.below(3), 5))
 }
 
-// The search doesn't promise the best answer, so this measures it on a fixed set of maps.
+// The walks don't promise the best answer, so this measures them on a fixed set of maps.
 test "it finds the best bands for a hundred small maps, with minimums and without" {
   var rng = random.new(each(0..100))
   (towns, layout) = small_map(edit rng, each(false, true))
-  expect searched(towns, layout).score() == most_possible(towns, layout, 0)
+  most = most_possible(towns, layout, 0)
+  for plan in searched_both_ways(towns, layout) { expect plan.score() == most }
 }
 
 // Makes this many tries to pin a beam to a band that's free.
@@ -206,7 +223,8 @@ test "it finds the best bands around the pins on those maps" {
   (towns, unpinned) = small_map(edit rng, each(false, true))
   var layout = unpinned
   pin_some(edit rng, edit layout, 3)
-  expect searched(towns, layout).score() == most_possible(towns, layout, 0)
+  most = most_possible(towns, layout, 0)
+  for plan in searched_both_ways(towns, layout) { expect plan.score() == most }
 }
 
 // On each island, the second beam only repeats the first, and keeps a band from the third.
@@ -218,7 +236,9 @@ test "a minimum that's met anyway doesn't keep a band from a beam that's needed,
     beams += [beam(x, y, 1, band: 0), beam(x, y, 1, band: 1), beam(x + 20, y, 1)]
   }
 
-  expect searched(towns, layout_of(beams, 2, 50)).short_towns.is_empty()
+  for plan in searched_both_ways(towns, layout_of(beams, 2, 50)) {
+    expect plan.short_towns.is_empty()
+  }
 }
 
 test "a pin outranks minimums and demand" {
@@ -236,7 +256,9 @@ test "a beam takes the cheapest band that isn't pinned, on a large map" {
     beams += [pinned(beam(x, y, 1), 0), beam(x + 10, y, 1, band: 1), beam(x + 20, y, 1)]
   }
 
-  expect searched(towns, layout_of(beams, 2, 50)).service.served.sum() == 600 * 90
+  for plan in searched_both_ways(towns, layout_of(beams, 2, 50)) {
+    expect plan.service.served.sum() == 600 * 90
+  }
 }
 
 // The pin leaves beam 2 only band A. Beam 3 has that, and has to move to the band of beam 4.
@@ -248,7 +270,9 @@ test "a valuable beam moves to another band, to make room for one beside a pin" 
     beam(80, 0, 1, band: 1),
   ]
   towns = [town(40, 0, 90), town(70, 0, 100_000), town(80, 0, 10)]
-  expect searched(towns, layout_of(beams, 2, 50)).service.loads == [0, 90, 100_000, 0]
+  for plan in searched_both_ways(towns, layout_of(beams, 2, 50)) {
+    expect plan.service.loads == [0, 90, 100_000, 0]
+  }
 }
 
 test "of two beams that could go back to one band, the one that was moved gives way" {
