@@ -1,8 +1,5 @@
 # Notes
 
-## Open question
-- What should happen when pins can't all be kept? The ticket lets a pinned beam be moved or resized, but doesn't say what happens if that brings it too close to another that's pinned to the same band. A wider separation, fewer bands or a list that's typed by hand can do the like. Rules 1 and 11 can't both hold then, unless a pin is dropped without being asked, which would interrupt customers. So for now the edit or the list is refused, and the planner chooses which beam to unpin.
-
 ## Rules that always hold
 1. Beams closer than the chosen separation never share a band.
 2. A beam goes without a band only if its close neighbors use every one.
@@ -19,6 +16,7 @@
 13. An edit changes a beam's band only if it has to, or the plan would be worse without that change.
 14. Pinning a beam changes no band and no load.
 15. Whenever better bands are looked for, a group of up to eight beams with no close neighbor outside it is served at least as well as it would be alone.
+16. An edit or a list whose pins can't all be kept is refused. The planner chooses which beam to unpin.
 
 ## Other rules
 - The separation is measured between the edges of spots.
