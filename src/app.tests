@@ -1,13 +1,10 @@
 import random
 import tasks
+import ./driver { opened }
 import ./layout { Band, BandCount }
 import ./samples {
-  SmallBeam, SmallTown, beam, beams_from, layout_of, pinned, town, towns_from, with_pins,
-}
-
-// Opens a list that was saved with these bands, which needn't be the best ones.
-fn opened(towns: [Town], layout: Layout) -> App {
-  App(copy towns, format_beam_list(Plan(Frozen.of(copy towns), layout)))
+  SmallBeam, SmallTown, beam, beams_from, layout_of, pinned, saved_list, town, towns_from,
+  with_pins,
 }
 
 fn App.bands(self) -> List<Band?> { @plan.layout.beams.map(each => each.band) }
@@ -28,7 +25,7 @@ test "a saved list opens with its own bands, even if others would meet more dema
 }
 
 test "better bands are looked for all over the map if any band is blank or breaks a rule" {
-  list = format_beam_list(Plan(Frozen.of(two_towns), poor_layout()))
+  list = saved_list(two_towns, poor_layout())
   app = App(two_towns, list.replace("500,900,10,100,A,", "500,900,10,100,{each("", "none", "B")},"))
   expect app.plan.service.loads == [0, 70, 0, 0] and app.has_unsaved_changes()
 }
@@ -60,19 +57,19 @@ test "any list opens as it would without its blank rows" (
   blanks: List<(u8, BlankRow)>,
 ) {
   towns = [town(0, 0, 5)] + towns_from(drawn_towns)
-  saved = format_beam_list(Plan(Frozen.of(towns), layout_of(beams_from(drawn_beams), band_count)))
+  saved = saved_list(towns, layout_of(beams_from(drawn_beams), band_count))
   list = if is_edited { saved.replace(",A,", ",,") } else { saved }
   expect_to_open_alike(towns, with_blank_rows(list, blanks), list)
 }
 
 test "a blank row doesn't make a saved list give up its bands, wherever it stands" {
-  list = format_beam_list(Plan(Frozen.of(two_towns), poor_layout()))
+  list = saved_list(two_towns, poor_layout())
   spaced = with_blank_rows(list, [(u8(each(0..5)), each(BlankRow.all))])
   expect_to_open_alike(two_towns, spaced, list)
 }
 
 test "the last row needs no line ending, whether or not it's the blank one" {
-  list = format_beam_list(Plan(Frozen.of(two_towns), poor_layout()))
+  list = saved_list(two_towns, poor_layout())
   expect_to_open_alike(two_towns, list + ",,,,,,,,", list)
   expect_to_open_alike(two_towns, with_blank_rows(list, [(0, :commas)]).trim_end(), list.trim_end())
 }
@@ -210,7 +207,7 @@ test "a saved list keeps its bands when a minimum is added, until the next edit"
   rivals = layout_of([beam(0, 0, 10, 1000), beam(40, 0, 10, 1000)], 1, 50)
   plain: List<Town> = [town(0, 0, 900), town(40, 0, 200)]
   promised: List<Town> = [town(0, 0, 900), town(40, 0, 200, minimum: 100)]
-  list = format_beam_list(Plan(Frozen.of(plain), rivals))
+  list = saved_list(plain, rivals)
   blank_list = list.replace("A,900,", ",,").replace("none,0,", ",,")
   expect App(promised, blank_list).plan.service.loads == [0, 200]
   expect format_beam_list(App(plain, blank_list).plan.value) == list
@@ -231,7 +228,7 @@ test "any saved list opens with its own bands and loads, whatever minimums were 
 ) {
   promised = [town(0, 0, 5, minimum: 2)] + towns_from(drawn_towns)
   plain = promised.map(one => Town { ..one, minimum: 0 })
-  list = format_beam_list(Plan(Frozen.of(plain), layout_of(beams_from(drawn_beams), 2)))
+  list = saved_list(plain, layout_of(beams_from(drawn_beams), 2))
   app = App(promised, list)
   expect format_beam_list(app.plan.value) == list and not app.has_unsaved_changes()
 }

@@ -3,8 +3,7 @@ import sockets { FakeSignals }
 import system { FakeDisk, FakeEnv, FakeLog, FakeStdin, FakeStdout }
 import tasks
 import unix { FakeTerminal }
-
-const town_header = "name,x_km,y_km,demand_mbps\n"
+import ./samples { list_header, town_header, town_header_with_minimum }
 
 fn disk_with_towns() -> FakeDisk {
   var disk = FakeDisk.new()
@@ -51,8 +50,8 @@ test "it says so if there's no terminal" {
 test "a file that can't be used is reported and left alone" {
   run_as_written()
   (name, contents, message) = each(
-    ("towns.csv", "name,x_km,y_km,demand_mbps\n", "lists no towns"),
-    ("towns.csv", "name,x_km,y_km,demand_mbps\nAsh,0,0,lots\n", "line 2"),
+    ("towns.csv", copy town_header, "lists no towns"),
+    ("towns.csv", "{town_header}Ash,0,0,lots\n", "line 2"),
     ("beams.csv", "shopping list", "aren't those of a beam list"),
   )
   Fs.files[name] = copy contents.bytes
@@ -66,9 +65,6 @@ test "a beam list that can't be read isn't taken for an empty one" {
   expect main() == 1 and was_logged("can't read the beam list")
   expect Fs.files["beams.csv"] == [0xff, 0xfe]
 }
-
-const list_header =
-  "beam,x_km,y_km,radius_km,capacity_mbps,band,load_mbps,band_count,separation_km\n"
 
 const one_beam = "1,0,0,30,1000,A,700,4,50\n"
 
@@ -195,8 +191,6 @@ test "a row that's partly filled is refused by its own line, after a blank one" 
   expect run_with_keys("q") == 1 and was_logged("on line 3")
 }
 
-const promising_header = "name,x_km,y_km,demand_mbps,minimum_mbps\n"
-
 const report_header =
   "name,demand_mbps,minimum_mbps,served_mbps,short_mbps,below_minimum_mbps,why,beams\n"
 
@@ -213,7 +207,7 @@ fn run_report() -> u8 {
 
 test "the report has a row for each town, and exits with 0 though minimums aren't met" {
   rows = "Ash,0,0,1000,600\nBirch,1,0,500,\nCedar,2,0,100,100\n\"Dale, Upper\",500,0,40,10\n"
-  Fs.files["towns.csv"] = "{promising_header}{rows}".into_bytes()
+  Fs.files["towns.csv"] = "{town_header_with_minimum}{rows}".into_bytes()
   Fs.files["beams.csv"] = "{list_header}1,0,0,10,350,{each("A,350", ",")},4,50\n".into_bytes()
   expect run_report() == 0 and Log.lines.is_empty()
   expect Stdout.out == report_header + """
@@ -226,7 +220,8 @@ test "the report has a row for each town, and exits with 0 though minimums aren'
 }
 
 test "the report has the bands that the screen would open with" {
-  Fs.files["towns.csv"] = "{promising_header}Ash,0,0,900,\nBirch,40,0,200,100\n".into_bytes()
+  Fs.files["towns.csv"] =
+    "{town_header_with_minimum}Ash,0,0,900,\nBirch,40,0,200,100\n".into_bytes()
   (first, second, rows) = each(
     ("A,900", "none,0", "Ash,900,0,900,0,0,,1A:900\nBirch,200,100,0,200,100,no band,\n"),
     (",", ",", "Ash,900,0,0,900,0,no band,\nBirch,200,100,200,0,0,,2A:200\n"),
@@ -237,7 +232,8 @@ test "the report has the bands that the screen would open with" {
 }
 
 test "a bad minimum is refused by its column and line, with or without the report" {
-  Fs.files["towns.csv"] = "{promising_header}Ash,0,0,100,{each("101", "-1", "1.5")}\n".into_bytes()
+  Fs.files["towns.csv"] =
+    "{town_header_with_minimum}Ash,0,0,100,{each("101", "-1", "1.5")}\n".into_bytes()
   Fs.files["beams.csv"] = copy list_over_ash.bytes
   exit_code = if each(true, false) { run_report() } else { run_with_keys("q") }
   expect exit_code == 1 and was_logged("minimum_mbps") and was_logged("line 2")
@@ -270,7 +266,7 @@ test "a list with a bad star, or pins that can't be kept, is refused with or wit
 
 const typed_pin = "{list_header}1,0,0,10,1000,A,,1,50\n2,40,0,10,1000,a*,,1,50\n"
 const saved_pin = "{list_header}1,0,0,10,1000,none,0,1,50\n2,40,0,10,1000,A*,200,1,50\n"
-const rival_towns = "{promising_header}Ash,0,0,900,600\nBirch,40,0,200,\n"
+const rival_towns = "{town_header_with_minimum}Ash,0,0,900,600\nBirch,40,0,200,\n"
 
 test "a pin that's typed by hand outranks a minimum, and is saved" {
   list = each(typed_pin, saved_pin)
@@ -321,7 +317,7 @@ test "such a list opens as unsaved, and keeps its bands until an edit" {
 test "a list keeps its bands when a spreadsheet writes it in another form" {
   saved = rival_list("A,900", "none,0")
   write_files(
-    "{promising_header}Ash,0,0,900,\nBirch,40,0,200,200\n",
+    "{town_header_with_minimum}Ash,0,0,900,\nBirch,40,0,200,200\n",
     each(
       saved.replace("\n", "\r\n"),
       copy saved.trim_end(),

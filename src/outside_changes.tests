@@ -4,17 +4,18 @@ import random
 import system { FakeDisk }
 import extra/term_ui as ui
 import ./app { App }
-import ./samples { town }
+import ./driver { press_in }
+import ./samples { list_header, town }
 import ./saving { read_beam_list }
-import ./view
 
 with Fs, Disk, FileInfo = FakeDisk.new()
 
 const path = "beams.csv"
-const header = "beam,x_km,y_km,radius_km,capacity_mbps,band,load_mbps,band_count,separation_km\n"
 
 // What saving writes, when the only beam has this capacity.
-fn list_with(capacity: Int) -> Text { "{header}1,0,0,10,{capacity},A,{min(capacity, 700)},4,50\n" }
+fn list_with(capacity: Int) -> Text {
+  "{list_header}1,0,0,10,{capacity},A,{min(capacity, 700)},4,50\n"
+}
 
 type Contents = missing | not_utf8 | text(Text)
 
@@ -111,14 +112,6 @@ fn put_on_disk(contents: Contents) {
   }
 }
 
-// Returns the text on the screen.
-fn press(edit session: ui.Session, edit app: App, keys: Str) -> Text {
-  session.send_keys(keys, uses_alt: false)
-  session
-    .render((edit provider) => with ui.View = edit provider { view.show(edit app, "beams.csv") })
-    .text()
-}
-
 // If the file starts out missing, the beam is added by keys.
 fn play(starts_missing: Bool, steps: [Step]) {
   run_as_written()
@@ -130,7 +123,7 @@ fn play(starts_missing: Bool, steps: [Step]) {
 
   put_on_disk(model.file)
   var app = App([town(0, 0, 700)], read_beam_list("beams.csv")), session = ui.Session.new((80, 24))
-  if starts_missing { _ = press(edit session, edit app, "n++") }
+  if starts_missing { _ = press_in(edit session, edit app, "n++") }
 
   for step in steps {
     if step.change is some(change) {
@@ -140,7 +133,7 @@ fn play(starts_missing: Bool, steps: [Step]) {
 
     Fs.free_bytes = if step.fault == :full { 0 } else { 1_000_000 }
     Fs.syncs_before_failure = if step.fault == :failed_sync { 1 } else { none }
-    screen = press(edit session, edit app, keys_for(step.action))
+    screen = press_in(edit session, edit app, keys_for(step.action))
     model.apply(step)
 
     expect Fs.files.get(path) == bytes_of(model.file)
@@ -222,15 +215,16 @@ test "the box takes only o and Escape, and leaves the plan unsaved" {
   run_as_written()
   var app = App([town(0, 0, 700)], list_with(1000)), session = ui.Session.new((80, 24))
   put_on_disk(Change.add_beam.contents)
-  box = press(edit session, edit app, "s")
+  box = press_in(edit session, edit app, "s")
   expect box.contains("The beam list was changed outside the program.")
   expect box.contains("o overwrite  Esc go back")
-  for key in "sx\rdqnuO\t?".chars { expect press(edit session, edit app, "{key}") == box }
+  for key in "sx\rdqnuO\t?".chars { expect press_in(edit session, edit app, "{key}") == box }
 
-  map = press(edit session, edit app, "\x1b")
+  map = press_in(edit session, edit app, "\x1b")
   expect map.contains("(unsaved)") and not map.contains("outside")
   expect app.plan == App([town(0, 0, 700)], list_with(1000)).plan
-  expect press(edit session, edit app, "q").contains("before quitting?") and not session.has_quit()
+  expect press_in(edit session, edit app, "q").contains("before quitting?")
+    and not session.has_quit()
   expect Fs.files.get(path) == bytes_of(Change.add_beam.contents)
 }
 
@@ -238,8 +232,8 @@ test "it asks about a file that has appeared since the start" {
   run_as_written()
   var app = App([town(0, 0, 700)], read_beam_list("beams.csv")), session = ui.Session.new((80, 24))
   put_on_disk(:text(list_with(1000)))
-  expect press(edit session, edit app, "ns").contains("changed outside")
+  expect press_in(edit session, edit app, "ns").contains("changed outside")
   expect Fs.files[path] == list_with(1000)
-  expect not press(edit session, edit app, "o").contains("changed outside")
-  expect Fs.files[path] == "{header}1,0,0,6,1000,A,700,4,50\n"
+  expect not press_in(edit session, edit app, "o").contains("changed outside")
+  expect Fs.files[path] == "{list_header}1,0,0,6,1000,A,700,4,50\n"
 }

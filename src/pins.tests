@@ -1,34 +1,20 @@
 // Pins, as the planner meets them on the screen.
 import system { FakeDisk }
-import extra/term_ui as ui
 import ./app { App }
 import ./beam_list { format_beam_list }
-import ./samples { town }
+import ./driver { press, single_spaced }
+import ./samples { list_header, town }
 import ./towns { Town }
-import ./view
 
 with Fs, Disk, FileInfo = FakeDisk.new()
 
-const header = "beam,x_km,y_km,radius_km,capacity_mbps,band,load_mbps,band_count,separation_km\n"
-
 // Opens a list that has a beam over each town, with these bands.
-fn opened(towns: List<Town>, band_count: Int, bands: [Str]) -> App {
+fn with_beam_over_each(towns: List<Town>, band_count: Int, bands: [Str]) -> App {
   rows = List.filled_by(
     towns.size,
     at => "{at + 1},{towns[at].place.x},0,10,1000,{bands[at]},,{band_count},50\n",
   )
-  App(towns, header + rows.join(""))
-}
-
-// Types the keys, and returns the screen with single spaces between its words.
-fn press(edit app: App, keys: Str) -> Text {
-  var session = ui.Session.new((80, 24))
-  session.send_keys(keys, uses_alt: false)
-  frame = session.render((edit provider) => with ui.View = edit provider {
-    view.show(edit app, "beams.csv")
-  })
-
-  frame.text().words().list().join(" ")
+  App(towns, list_header + rows.join(""))
 }
 
 fn tags(app: App) -> Text {
@@ -36,9 +22,9 @@ fn tags(app: App) -> Text {
 }
 
 test "a pinned beam keeps its band from one that would carry more, until it's unpinned" {
-  var app = opened([town(0, 0, 900), town(40, 0, 200, "Birch")], 1, ["", ""])
+  var app = with_beam_over_each([town(0, 0, 900), town(40, 0, 200, "Birch")], 1, ["", ""])
   expect not press(edit app, "").contains(each("*", "pinned")) and tags(app) == "1A 2!"
-  screen = press(edit app, "p")
+  screen = single_spaced(press(edit app, "p"))
   expect screen.contains("[1A*]") and screen.contains("1 A* 900 1,000")
   expect screen.contains("radius 10 km: band A, pinned, 900 Mbps to 1 town")
 
@@ -50,7 +36,7 @@ test "a pinned beam keeps its band from one that would carry more, until it's un
 
 test "a pin that's typed by hand leaves a town below its minimum, and opens again as it was saved" {
   towns: List<Town> = [town(0, 0, 900, minimum: 600), town(40, 0, 200, "Birch")]
-  var app = opened(towns, 1, ["A", "a*"])
+  var app = with_beam_over_each(towns, 1, ["A", "a*"])
   screen = press(edit app, "")
   expect screen.contains("▼ Ash") and screen.contains("2A*") and tags(app) == "1! 2A*"
   reopened = App(towns, format_beam_list(app.plan.value))
@@ -58,7 +44,9 @@ test "a pin that's typed by hand leaves a town below its minimum, and opens agai
 }
 
 // The beams are just far enough apart to share a band.
-fn close_pair(bands: [Str]) -> App { opened([town(0, 0, 500), town(70, 0, 500)], 2, bands) }
+fn close_pair(bands: [Str]) -> App {
+  with_beam_over_each([town(0, 0, 500), town(70, 0, 500)], 2, bands)
+}
 
 test "an unpinned beam gives way when a pinned one comes too close" {
   var app = close_pair(["A", "A"])
@@ -69,7 +57,8 @@ test "an unpinned beam gives way when a pinned one comes too close" {
 }
 
 test "a beam with no band can't be pinned, and unpinning another may free one for it" {
-  var app = opened([town(0, 0, 500), town(60, 0, 100), town(120, 0, 400)], 2, ["A*", "", "B*"])
+  var app =
+    with_beam_over_each([town(0, 0, 500), town(60, 0, 100), town(120, 0, 400)], 2, ["A*", "", "B*"])
   expect press(edit app, "").contains("Served 900 of") and tags(app) == "1A* 2! 3B*"
   expect press(edit app, "\tp").contains("no band to pin") and tags(app) == "1A* 2! 3B*"
   expect press(edit app, "u").contains("nothing to undo")
@@ -109,7 +98,7 @@ test "pins may come close on different bands, and may move apart on the same one
 }
 
 test "a band that's pinned can't be taken away, and the entry can be corrected" {
-  var app = opened([town(0, 0, 500)], 4, ["C*"])
+  var app = with_beam_over_each([town(0, 0, 500)], 4, ["C*"])
   before = app.plan
   expect press(edit app, "b2\r")
     .contains("Not changed: beam 1 is pinned to C, so there have to be 3 bands or more.")
@@ -122,14 +111,14 @@ test "a band that's pinned can't be taken away, and the entry can be corrected" 
 
 test "the help gives the key and the mark, and all of it fits" {
   var app = close_pair(["", ""])
-  expect press(edit app, "?").contains(
+  expect single_spaced(press(edit app, "?")).contains(
     each("╭ Keys", "n w add", "p pin it to its band", "3B* pinned", "[3B] selected", "Esc close")
   )
 }
 
 test "pinning changes no band, though others would be better, and unpinning looks for those" {
   towns: List<Town> = [town(0, 0, 900), town(40, 0, 200, minimum: 200), town(500, 0, 100)]
-  var app = opened(towns, 1, ["A", "none", "A"])
+  var app = with_beam_over_each(towns, 1, ["A", "none", "A"])
   expect press(edit app, "\t\tp").contains("Served 1,000 of") and tags(app) == "1A 2! 3A*"
   expect press(edit app, "p").contains("Served 300 of") and tags(app) == "1! 2A 3A"
   expect press(edit app, "u").contains("Served 1,000 of") and tags(app) == "1A 2! 3A*"

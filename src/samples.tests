@@ -1,7 +1,15 @@
-// Towns and beams for the other modules' tests.
+// Towns, beams and files for the other modules' tests.
+import ./beam_list { format_beam_list }
 import ./geometry { Coordinate, Point, Radius, Spot }
 import ./layout { Band, Beam, Layout }
+import ./plan { Plan }
 import ./towns { Mbps, Town }
+
+pub const town_header = "name,x_km,y_km,demand_mbps\n"
+pub const town_header_with_minimum = "name,x_km,y_km,demand_mbps,minimum_mbps\n"
+
+pub const list_header =
+  "beam,x_km,y_km,radius_km,capacity_mbps,band,load_mbps,band_count,separation_km\n"
 
 pub fn beam(
   x: Coordinate,
@@ -41,6 +49,11 @@ pub fn town(
   minimum: Mbps = 0,
 ) -> Town {
   Town { name, place: Point { x, y }, demand, minimum }
+}
+
+// What saving would write, once the layout's bands are settled.
+pub fn saved_list(towns: [Town], layout: Layout) -> Text {
+  format_beam_list(Plan(Frozen.of(copy towns), layout))
 }
 
 // Generated towns and beams are kept close together, so that they often overlap.

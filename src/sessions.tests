@@ -1,12 +1,11 @@
 // Types generated keys into the whole interface. After each, the screen and the saved list have to
 // agree with each other and with a plain model, and the list has to open as the same plan.
 import system { FakeDisk }
-import extra/term_ui as ui
 import ./app { App }
+import ./driver { press }
 import ./samples { town }
 import ./saving { read_beam_list }
 import ./towns { Town }
-import ./view
 
 with Fs, Disk, FileInfo = FakeDisk.new()
 
@@ -110,16 +109,13 @@ fn Model.apply(edit self, action: Action, neediest: Town, shown: [List<Text>]) {
   @undone.clear()
 }
 
-// Types the keys, and returns the words in each row of the screen's table of beams.
-fn press(edit app: App, keys: Str) -> List<List<Text>> {
-  var session = ui.Session.new((40, 60))
-  session.send_keys(keys, uses_alt: false)
-  frame = session.render((edit provider) => with ui.View = edit provider {
-    view.show(edit app, "beams.csv")
-  })
+// Narrow, to be quick to draw, and tall enough to show every beam.
+const screen_size = (40, 60)
 
+// The words in each row of the screen's table of beams.
+fn beam_rows(screen: Str) -> List<List<Text>> {
   var rows = List<List<Text>>()
-  for line in frame.text().lines()[3..] {
+  for line in screen.lines()[3..] {
     (_, some(row)) = line.cut_text("││") else break
     cells = row.replace("│", "").replace(",", "").words().map(word => copy word)
     if not cells.is_empty() { rows.push(cells) }
@@ -134,15 +130,17 @@ fn play(actions: [Action]) {
   for action in actions {
     model.apply(action, villages[app.neediest_town()], shown)
     on_disk = Fs.files
-    _ = press(edit app, action.keys)
-    shown = press(edit app, "\x1b")  // A setting that's refused leaves its box open.
+    _ = press(edit app, action.keys, screen_size)
+
+    // A setting that's refused leaves its box open.
+    shown = beam_rows(press(edit app, "\x1b", screen_size))
     expect Fs.files == on_disk and app.selected == model.now.selected
 
     // The planner is warned just when quitting would lose something.
     last_saved = App(villages, read_beam_list("beams.csv"))
     expect app.has_unsaved_changes() == (app.plan != last_saved.plan)
 
-    _ = press(edit app, "s")
+    _ = press(edit app, "s", screen_size)
     saved = Fs.files["beams.csv"].utf8_lossy()
     expect shown.size == model.now.beams.size
     if shown.is_empty() and model.now != Wishes {} {

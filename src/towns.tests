@@ -1,4 +1,4 @@
-const header = "name,x_km,y_km,demand_mbps\n"
+import ./samples { town_header, town_header_with_minimum }
 
 fn problem_with(text: Str) -> Text {
   _ = parse_towns(text) catch e { return "{e}" }
@@ -7,7 +7,7 @@ fn problem_with(text: Str) -> Text {
 
 test "towns are read by their columns' names" {
   expected = [Town { name: "Ash, Upper", place: Point { x: -3, y: 40 }, demand: 250 }]
-  expect parse_towns("{header}\"Ash, Upper\", -3, 40, 250\n") == expected
+  expect parse_towns("{town_header}\"Ash, Upper\", -3, 40, 250\n") == expected
   expect parse_towns("\u{feff}demand_mbps;county;y_km;x_km;name\r\n250;Kent;40;-3;Ash, Upper\r\n")
     == expected
 }
@@ -20,7 +20,7 @@ test "a bad cell is reported with its line and column" {
     ("Ash,0,1.5,5", "y_km"),
     (" ,0,0,5", "name"),
   )
-  problem = problem_with("{header}Elm,0,0,1\n{row}\n")
+  problem = problem_with("{town_header}Elm,0,0,1\n{row}\n")
   expect problem.contains("line 3") and problem.contains(column)
 }
 
@@ -28,20 +28,18 @@ test "a missing column is reported" {
   expect problem_with("name,x_km,y_km\nAsh,0,0\n").contains("demand_mbps")
 }
 
-const promising_header = "name,x_km,y_km,demand_mbps,minimum_mbps\n"
-
 test "a minimum runs from 0 to the demand, and a blank one is 0" {
   (cell, minimum) = each(("0", 0), (" 60 ", 60), ("100", 100), ("", 0), ("  ", 0), ("\"\"", 0))
-  expect parse_towns("{promising_header}Ash,0,0,100,{cell}\n")[0].minimum == minimum
+  expect parse_towns("{town_header_with_minimum}Ash,0,0,100,{cell}\n")[0].minimum == minimum
 }
 
 test "a town has no minimum if the column is missing" {
-  expect parse_towns("{header}Ash,0,0,100\n")[0].minimum == 0
+  expect parse_towns("{town_header}Ash,0,0,100\n")[0].minimum == 0
 }
 
 test "any other minimum is reported with its line and column" {
   cell = each("101", "-1", "1.5", "none", "1000000001", "99999999999999999999")
-  problem = problem_with("{promising_header}Ash,0,0,100,{cell}\nElm,0,0,1,1\n")
+  problem = problem_with("{town_header_with_minimum}Ash,0,0,100,{cell}\nElm,0,0,1,1\n")
   expect problem.contains("line 2") and problem.contains("minimum_mbps")
 }
 

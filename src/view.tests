@@ -1,8 +1,6 @@
-// A Session runs the view with no terminal.
 import system { FakeDisk }
-import ./beam_list { format_beam_list }
+import ./driver { opened, press, press_in, single_spaced }
 import ./layout { band_name }
-import ./plan { Plan }
 import ./samples { beam, layout_of, town }
 import ./towns { Mbps, Town }
 
@@ -20,23 +18,14 @@ const villages: List<Town> = [
 // There's only one band, so beam 2 goes without.
 fn sample_app() -> App {
   layout = layout_of([beam(0, 0, 40, 1000), beam(70, 0, 30), beam(300, -100, 50)], 1, 20)
-  App(villages, format_beam_list(Plan(Frozen.of(villages), layout)))
-}
-
-// Types the keys, and returns the text on the screen.
-fn press(edit app: App, keys: Str, size: (Int, Int) = (80, 24)) -> Text {
-  var session = ui.Session.new(size)
-  session.send_keys(keys, uses_alt: false)
-  session
-    .render((edit provider) => with ui.View = edit provider { show(edit app, "beams.csv") })
-    .text()
+  opened(villages, layout)
 }
 
 // The screen after these keys, with single spaces between its words.
 fn screen_after(keys: Str) -> Text {
   Fs.files.clear()  // What an earlier call saved would be an outside change.
   var app = sample_app()
-  press(edit app, keys).words().list().join(" ")
+  single_spaced(press(edit app, keys))
 }
 
 test "the screen shows the total, the beams and who is left short" {
@@ -190,14 +179,10 @@ test "the largest load and capacity are shown in full" {
 test "the figures still fit once the beam with the longest number is removed" {
   var layout = layout_of(List.filled(2, beam(0, 0, 5, 1_000_000_000)), 2)
   layout.beams[0].number = 1000
-  var app = App(villages, format_beam_list(Plan(Frozen.of(villages), layout)))
+  var app = opened(villages, layout)
   var session = ui.Session.new((80, 24))
   for keys in ["", "x"] {
-    session.send_keys(keys, uses_alt: false)
-    screen = session
-      .render((edit provider) => with ui.View = edit provider { show(edit app, "beams.csv") })
-      .text()
-    expect screen.contains(" 1,000,000,000")
+    expect press_in(edit session, edit app, keys).contains(" 1,000,000,000")
   }
 }
 
@@ -208,14 +193,13 @@ test "a beam's figures and a town's shares can be read in full on a small screen
 ) {
   var layout = layout_of(capacities.first_items(26).map(mbps => beam(0, 0, 5, mbps)), 26)
   for edit one in layout.beams { one.number += first_number }
-  towns: List<Town> = [town(0, 0, demand)]
-  var app = App(towns, format_beam_list(Plan(Frozen.of(towns), layout)))
+  var app = opened([town(0, 0, demand)], layout)
   plan = app.plan
 
   for at, one in plan.layout.beams {
     row = "{one.number} {band_name(at)} {plan.service.loads[at].with_commas()} "
       + one.capacity.with_commas()
-    expect press(edit app, "").words().list().join(" ").contains(row)
+    expect single_spaced(press(edit app, "")).contains(row)
     app.select_next(1)
   }
 
@@ -272,8 +256,8 @@ const far_dale: Town = town(500, 0, 40, "Dale, Upper", 10)
 // The screen after these keys, for towns around one beam.
 fn screen_with(towns: List<Town>, capacity: Mbps, keys: Str) -> Text {
   layout = layout_of([beam(0, 0, 10, capacity)], 4, 50)
-  var app = App(towns, format_beam_list(Plan(Frozen.of(towns), layout)))
-  press(edit app, keys).words().list().join(" ")
+  var app = opened(towns, layout)
+  single_spaced(press(edit app, keys))
 }
 
 fn has_in_order(screen: Str, parts: [Str]) -> Bool {
