@@ -1,6 +1,6 @@
+import ./merit_model { Met, Outcome, best_possible, met_by, outcome_of }
 import ./plan { Plan }
 import ./samples { SmallBeam, SmallTown, beam, beams_from, layout_of, pinned, town, towns_from }
-import ./service { divide_demand }
 
 fn searched(towns: [Town], start: Layout) -> Plan {
   var layout = start
@@ -29,12 +29,7 @@ test "it gets out of a corner that first come, first served paints itself into" 
   }
 }
 
-// The minimums and the demand that these towns are served.
-fn score_of(towns: [Town], served: [Size]) -> (Int, Int) {
-  (List.filled_by(towns.size, at => min(served[at], towns[at].minimum)).sum(), served.sum())
-}
-
-fn Plan.score(self) -> (Int, Int) { score_of(@towns.value, @service.served) }
+fn Plan.met(self) -> Met { met_by(@service.served, @towns.value) }
 
 // If `has_minimums`, about half of these towns have one.
 fn random_town(edit rng: random.Rng, x: Int, y: Int, demand: Int, has_minimums: Bool) -> Town {
@@ -93,19 +88,21 @@ test "bands change only for the better" (
   before = Plan(Frozen.of(towns), layout_of(beams_from(drawn_beams.first_items(6)), 2))
   after = searched(towns, before.layout)
   expect after.layout == before.layout
-    or (after.score(), count_with_band(after.layout.beams))
-      > (before.score(), count_with_band(before.layout.beams))
+    or outcome_of(towns, after.layout.beams) > outcome_of(towns, before.layout.beams)
 }
 
-// The minimums and the demand that these beams meet, and how many of them have a band.
-fn merit_of_island(plan: Plan, first: Size, end: Size) -> ((Int, Int), Int) {
+// Counts only the beams from `first` up to `end`.
+fn outcome_of_island(plan: Plan, first: Size, end: Size) -> Outcome {
   beams = plan.layout.beams[first..end]
   var served = List.filled(plan.towns.value.size, Size(0))
   for share in plan.service.shares {
     if first <= share.beam < end { served[share.town] += share.mbps }
   }
 
-  (score_of(plan.towns.value, served), count_with_band(beams))
+  Outcome {
+    met: met_by(served, plan.towns.value),
+    beams_with_band: beams.count(one => one.band is not none),
+  }
 }
 
 // The islands are too far apart to affect each other, so none has to pay for another's gain.
@@ -130,14 +127,14 @@ test "bands change only for the better in each part of the map" (seed: u64, has_
   for first in 0..beams.size by beams_each {
     end = first + beams_each
     expect after.layout.beams[first..end] == before.layout.beams[first..end]
-      or merit_of_island(after, first, end) > merit_of_island(before, first, end)
+      or outcome_of_island(after, first, end) > outcome_of_island(before, first, end)
   }
 }
 
 // All the beams on an island are neighbors, and each has a town to itself. So the best choice is
 // known, however large the map: the bands go to the beams that can carry most.
 test "it finds the best bands for any number of simple islands" (seed: u64, has_minimums: Bool) {
-  var rng = random.new(seed), towns = List<Town>(), beams = List<Beam>(), most = (0, 0)
+  var rng = random.new(seed), towns = List<Town>(), beams = List<Beam>(), most = Met {}
   band_count = 1 + rng.below(3)
   for island in 0..1 + rng.below(300) {
     var loads = List<(Int, Int)>()
@@ -151,12 +148,13 @@ test "it finds the best bands for any number of simple islands" (seed: u64, has_
     }
 
     for (minimum, load) in loads.sorted().last_items(band_count) {
-      most = (most.0 + minimum, most.1 + load)
+      most.minimums += minimum
+      most.demand += load
     }
   }
 
   for plan in searched_both_ways(towns, layout_of(beams, band_count, 50)) {
-    expect plan.score() == most
+    expect plan.met() == most
   }
 }
 
@@ -166,30 +164,13 @@ test "the search measures what a plan would serve" (
 ) {
   (towns, beams) = (towns_from(drawn_towns), beams_from(drawn_beams))
   (score, _) = Search(towns, layout_of(beams, 2)).merit(:most_served, beams)
-  expect (score.minimums, score.demand) == score_of(towns, divide_demand(towns, beams).served)
+  expect Met { minimums: score.minimums, demand: score.demand } == outcome_of(towns, beams).met
 }
 
 test "towns under the same beams may want more together than any one town can" {
   beams = List.filled(3, beam(0, 0, 5, max_mbps, band: 0))
   search = Search([town(0, 0, max_mbps), town(1, 0, max_mbps), town(2, 0, 1)], layout_of(beams, 1))
   expect search.merit(:most_served, beams).0.demand == 2 * max_mbps + 1
-}
-
-// Tries every way to give bands to the beams from `next` on, which have none unless they're pinned.
-fn most_possible(towns: [Town], take layout: Layout, next: Size) -> (Int, Int) {
-  if next == layout.beams.size {
-    return score_of(towns, divide_demand(towns, layout.beams).served)
-  }
-
-  var most = most_possible(towns, layout, next + 1)
-  if layout.beams[next].is_pinned { return most }
-  for band in 0..layout.band_count {
-    if not bands.is_free(layout, next, band) { continue }
-    layout.beams[next].band = band
-    most = max(most, most_possible(towns, layout, next + 1))
-  }
-
-  most
 }
 
 fn small_map(edit rng: random.Rng, has_minimums: Bool) -> (List<Town>, Layout) {
@@ -206,8 +187,8 @@ fn small_map(edit rng: random.Rng, has_minimums: Bool) -> (List<Town>, Layout) {
 test "it finds the best bands for a hundred small maps, with minimums and without" {
   var rng = random.new(each(0..100))
   (towns, layout) = small_map(edit rng, each(false, true))
-  most = most_possible(towns, layout, 0)
-  for plan in searched_both_ways(towns, layout) { expect plan.score() == most }
+  most = best_possible(layout, trial => outcome_of(towns, trial).met)
+  for plan in searched_both_ways(towns, layout) { expect plan.met() == most }
 }
 
 // Makes this many tries to pin a beam to a band that's free.
@@ -223,8 +204,8 @@ test "it finds the best bands around the pins on those maps" {
   (towns, unpinned) = small_map(edit rng, each(false, true))
   var layout = unpinned
   pin_some(edit rng, edit layout, 3)
-  most = most_possible(towns, layout, 0)
-  for plan in searched_both_ways(towns, layout) { expect plan.score() == most }
+  most = best_possible(layout, trial => outcome_of(towns, trial).met)
+  for plan in searched_both_ways(towns, layout) { expect plan.met() == most }
 }
 
 // On each island, the second beam only repeats the first, and keeps a band from the third.
@@ -321,8 +302,8 @@ test "a small group is served as well on a large map as it is alone" (
   var rng = random.new(seed), towns = List<Town>(), beams = List<Beam>()
   band_count = 1 + rng.below(4)
   groups = List.filled_by(12, _ => small_group(edit rng, band_count, has_minimums))
-  alone = groups.map(((own_towns, group)) => searched(own_towns, group).score())
-  var copies = List<(Size, Size, (Int, Int))>()
+  alone = groups.map(((own_towns, group)) => searched(own_towns, group).met())
+  var copies = List<(Size, Size, Met)>()
   for at in 0..120 {
     (own_towns, group) = groups[at % groups.size]
     (east, north) = (at % 20 * 200, at / 20 * 200)
@@ -338,5 +319,5 @@ test "a small group is served as well on a large map as it is alone" (
 
   beams += List.filled_by(20, at => beam(at * 5, -500, 10))
   plan = searched(towns, layout_of(beams, band_count, 5))
-  for (first, end, least) in copies { expect merit_of_island(plan, first, end).0 >= least }
+  for (first, end, least) in copies { expect outcome_of_island(plan, first, end).met >= least }
 }

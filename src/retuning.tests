@@ -4,18 +4,11 @@ import random
 import ./app { App }
 import ./beam_list { format_beam_list }
 import ./layout { Band, Beam, Layout, band_name }
+import ./merit_model { outcome_of }
 import ./plan { Plan }
 import ./samples { beam, layout_of, town }
-import ./service { divide_demand }
 import ./setting { Setting }
 import ./towns { Town }
-
-// Mbps of the minimums, Mbps of the demand, and the number of beams that have a band.
-fn merit(towns: [Town], beams: [Beam]) -> (Int, Int, Int) {
-  served = divide_demand(towns, beams).served
-  minimums = List.filled_by(towns.size, at => min(served[at], towns[at].minimum))
-  (minimums.sum(), served.sum(), beams.count(one => one.band is not none))
-}
 
 // A beam that's new had no band.
 fn old_band(before: Layout, one: Beam) -> Band? {
@@ -42,11 +35,11 @@ fn with_old_band(before: Layout, after: Layout, first: Size) -> Layout? {
 
 fn expect_no_needless_change(before: Layout, plan: Plan) {
   (towns, after) = (plan.towns.value, plan.layout)
-  reached = merit(towns, after.beams)
+  reached = outcome_of(towns, after.beams)
   for at, one in after.beams {
     if one.band == old_band(before, one) { continue }
     put_back = with_old_band(before, after, at) else continue
-    expect merit(towns, put_back.beams) < reached
+    expect outcome_of(towns, put_back.beams) < reached
   }
 }
 

@@ -1,36 +1,13 @@
 import random
-import ./bands { is_free, settle_bands }
+import ./bands { settle_bands }
+import ./merit_model { Outcome, best_possible, outcome_of }
 import ./samples { beam, layout_of, town, with_pins }
-import ./service { divide_demand }
 import ./towns { max_mbps }
 
-// The minimums and the demand that are met, the beams with a band, and those that kept theirs.
-fn merit(towns: [Town], start: Layout, beams: [Beam]) -> (Int, Int, Int, Int) {
-  served = divide_demand(towns, beams).served
-  minimums = List.filled_by(towns.size, at => min(served[at], towns[at].minimum))
-  working = beams.filter(one => one.band is not none)
-  kept = working.count(one => one.band == start.beams[one.number - 1].band)
-  (minimums.sum(), served.sum(), working.size, kept)
-}
-
-// Tries every way to give bands to the beams from `next` on, which have none unless they're pinned.
-fn best_merit(
-  towns: [Town],
-  start: Layout,
-  take trial: Layout,
-  next: Size,
-) -> (Int, Int, Int, Int) {
-  if next == trial.beams.size { return merit(towns, start, trial.beams) }
-
-  var best = best_merit(towns, start, trial, next + 1)
-  if trial.beams[next].is_pinned { return best }
-  for band in 0..trial.band_count {
-    if not is_free(trial, next, band) { continue }
-    trial.beams[next].band = band
-    best = max(best, best_merit(towns, start, trial, next + 1))
-  }
-
-  best
+// The outcome, and then how many beams kept the band that they had at the start.
+fn rank(towns: [Town], start: Layout, beams: [Beam]) -> (Outcome, Int) {
+  kept = beams.count(one => one.band is not none and one.band == start.beams[one.number - 1].band)
+  (outcome_of(towns, beams), kept)
 }
 
 // The figures are few, so that many choices tie, and may be as large as the files allow.
@@ -51,20 +28,16 @@ test "it matches an exhaustive search, and changes as few bands as that does" (s
   settle_bands(edit start)
   start = with_pins(start, beams.map(_ => rng.below(6) == 0))
 
-  var found = copy start, cleared = start
+  var found = copy start
   for at, band in best_bands(towns, start) {
     found.beams[at].band = band
-    if start.beams[at].is_pinned {
-      expect band == start.beams[at].band
-    } else {
-      cleared.beams[at].band = none
-    }
+    if start.beams[at].is_pinned { expect band == start.beams[at].band }
   }
 
   var settled = copy found
   settle_bands(edit settled)
   expect settled == found
-  expect merit(towns, start, found.beams) == best_merit(towns, start, cleared, 0)
+  expect rank(towns, start, found.beams) == best_possible(start, trial => rank(towns, start, trial))
 }
 
 test "of eight beams that are all neighbors, the one that carries least goes without" {
