@@ -22,7 +22,7 @@ fn searched_both_ways(towns: [Town], layout: Layout) -> List<Plan> {
   [searched(towns, layout), walked(towns, layout)]
 }
 
-test "it gets out of a corner that first come, first served paints itself into" {
+test "the search gets out of a corner that first come, first served paints itself into" {
   row = [beam(0, 0, 6), beam(30, 0, 6), beam(10, 0, 6), beam(20, 0, 6)]
   for plan in searched_both_ways([], layout_of(row, 2)) {
     expect count_with_band(plan.layout.beams) == 4
@@ -133,7 +133,10 @@ test "bands change only for the better in each part of the map" (seed: u64, has_
 
 // All the beams on an island are neighbors, and each has a town to itself. So the best choice is
 // known, however large the map: the bands go to the beams that can carry most.
-test "it finds the best bands for any number of simple islands" (seed: u64, has_minimums: Bool) {
+test "the search finds the best bands for any number of simple islands" (
+  seed: u64,
+  has_minimums: Bool,
+) {
   var rng = random.new(seed), towns = List<Town>(), beams = List<Beam>(), most = Met {}
   band_count = 1 + rng.below(3)
   for island in 0..1 + rng.below(300) {
@@ -184,7 +187,7 @@ fn small_map(edit rng: random.Rng, has_minimums: Bool) -> (List<Town>, Layout) {
 }
 
 // The walks don't promise the best answer, so this measures them on a fixed set of maps.
-test "it finds the best bands for a hundred small maps, with minimums and without" {
+test "the search finds the best bands for a hundred small maps, with minimums and without" {
   var rng = random.new(each(0..100))
   (towns, layout) = small_map(edit rng, each(false, true))
   most = best_possible(layout, trial => outcome_of(towns, trial).met)
@@ -199,7 +202,7 @@ fn pin_some(edit rng: random.Rng, edit layout: Layout, tries: Int) {
   }
 }
 
-test "it finds the best bands around the pins on those maps" {
+test "the search finds the best bands around the pins on a hundred small maps" {
   var rng = random.new(each(0..100))
   (towns, unpinned) = small_map(edit rng, each(false, true))
   var layout = unpinned

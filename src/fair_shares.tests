@@ -153,12 +153,12 @@ fn crowded_map(seed: u64) -> (List<Town>, List<Beam>) {
   (towns, beams)
 }
 
-test "so it does on crowded maps" (seed: u64) {
+test "on crowded maps, each town gets what handing out one Mbps at a time would" (seed: u64) {
   (towns, beams) = crowded_map(seed)
   expect divide_demand(towns, beams).served.map(mbps => Int(mbps)) == handed_out(towns, beams)
 }
 
-// Saved lists hold these loads, and open with their own bands only if they get them again.
+// Saved lists hold these loads, and would open as unsaved if they got others.
 test "loads are those of the plain maximum flow, whatever the minimums" (seed: u64) {
   (towns, beams) = crowded_map(seed)
   plain_towns = towns.map(one => Town { ..one, minimum: 0 })

@@ -160,7 +160,7 @@ test "a save asks just when it would replace someone else's text" (
 }
 
 // Generated sessions are mostly short, and seldom save twice over one change.
-test "that holds in long sessions, where half of the keys save" {
+test "in long sessions full of saves, each asks just when it would replace someone else's text" {
   var rng = random.new(each(0..50))
   actions = Action.all + List<Action>.filled(4, :save)
   steps = List.filled_by(40, _ => Step {
@@ -172,14 +172,14 @@ test "that holds in long sessions, where half of the keys save" {
   play(rng.below(2) == 0, steps)
 }
 
-test "it asks again after Escape, and o then overwrites the change" {
+test "a save asks again after Escape, and o then overwrites the change" {
   change = each(Change.add_beam, Change.garble)
   later: List<Action> = [:escape, :save, :overwrite, :quit]
   play(false, [Step { change, action: :save }] + later.map(action => Step { action }))
   expect Fs.files[path] == list_with(1000)
 }
 
-test "it doesn't ask about the same text, no text, or the text that it's about to write" {
+test "a save doesn't ask about the same text, no text, or the text that it's about to write" {
   change = each(Change.write_original, Change.delete, Change.empty, Change.write_500)
   play(false, [
     Step { action: :set_500 },
@@ -190,7 +190,7 @@ test "it doesn't ask about the same text, no text, or the text that it's about t
   expect Fs.files[path] == list_with(600)
 }
 
-test "it doesn't ask about what any of its failed saves left" {
+test "a save doesn't ask about what any failed save left" {
   play(false, [
     Step { action: :set_500 },
     Step { fault: each(Fault.all), action: :save },
@@ -211,7 +211,7 @@ test "an outside change is still protected after a failed try to overwrite it" {
   expect Fs.files[path].contains("\n2,200,")
 }
 
-test "the box takes only o and Escape, and leaves the plan unsaved" {
+test "the box about an outside change takes only o and Escape, and leaves the plan unsaved" {
   run_as_written()
   var app = App([town(0, 0, 700)], list_with(1000)), session = ui.Session.new((80, 24))
   put_on_disk(Change.add_beam.contents)
@@ -228,7 +228,7 @@ test "the box takes only o and Escape, and leaves the plan unsaved" {
   expect Fs.files.get(path) == bytes_of(Change.add_beam.contents)
 }
 
-test "it asks about a file that has appeared since the start" {
+test "a save asks about a file that has appeared since the start" {
   run_as_written()
   var app = App([town(0, 0, 700)], read_beam_list("beams.csv")), session = ui.Session.new((80, 24))
   put_on_disk(:text(list_with(1000)))

@@ -170,26 +170,28 @@ test "the screen, the saved list and a plain model agree after any keys" (action
   play(crowded + actions.first_items(12))
 }
 
-test "they agree after every pair of actions" {
+test "the screen, the saved list and the model agree after every pair of actions" {
   play([:add_wide, each(Action.all), each(Action.all)])
 }
 
-test "they agree when beams are removed from the middle, and their numbers used again" {
+test "the screen, the saved list and the model agree when removed beams' numbers are used again" {
   play(crowded + [:select_next, :select_next, :remove, :remove, :add_wide, :add_wide, :add_wide])
 }
 
-test "they agree with no beams at all" {
+test "the screen, the saved list and the model agree with no beams at all" {
   play([each(Action.all), :add_narrow, :remove, :undo, :undo, :redo])
 }
 
 // Every beam that has a band is pinned, and some that are far apart share one.
-test "they agree after any keys on a plan that's full of pins" (actions: List<Action>) {
+test "the screen, the saved list and the model agree after any keys on a plan that's full of pins" (
+  actions: List<Action>,
+) {
   var pinning = List<Action>()
   for _ in 0..6 { pinning += [:add_narrow, :pin] }
   play(pinning + actions.first_items(12))
 }
 
-test "they agree when an edit is refused because of pins" {
+test "the screen, the saved list and the model agree when an edit is refused because of pins" {
   // Beams 1 and 2 end up pinned to A, with 10 km more than the separation between their edges.
   first: List<Action> = [:add_narrow, :pin, :go_far_south, :go_far_south, :go_far_south]
   second: List<Action> = [:add_narrow, :pin, :widen, :widen, :widen]

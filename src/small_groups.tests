@@ -11,7 +11,7 @@ fn rank(towns: [Town], start: Layout, beams: [Beam]) -> (Outcome, Int) {
 }
 
 // The figures are few, so that many choices tie, and may be as large as the files allow.
-test "it matches an exhaustive search, and changes as few bands as that does" (seed: u64) {
+test "a small group's bands match an exhaustive search's, with as few changes" (seed: u64) {
   var rng = random.new(seed)
   unit = each(1, max_mbps / 4)
   towns = List.filled_by(rng.below(12), _ => {

@@ -159,12 +159,12 @@ test "the list of towns shows how each is divided" {
   expect screen_after(each("tt", "tx\x1b[B\x1b")) == screen_after("")
 }
 
-test "the list names every beam that serves a town" {
+test "the list of towns names every beam that serves a town" {
   var app = App([town(0, 0, 4000)], "")
   expect press(edit app, "nnnnt").contains("1A:1,000 2B:1,000 3C:1,000 4D:1,000")
 }
 
-test "the shares under the list are the chosen town's" {
+test "the shares under the list of towns are the chosen town's" {
   down = "\x1b[B"
   expect screen_after("t").contains("From beams 1A:1,000")
   expect screen_after("t{down.repeat(3)}").contains("From beams 3A:60")
@@ -214,7 +214,7 @@ test "a beam can be put on any town from the list" {
     .contains("Beam 4 at (500, 200), radius 80 km: band A, 25 Mbps")
 }
 
-test "the list has the served towns too, and its keys act on the row that's chosen" {
+test "the list of towns has the served ones too, and its keys act on the row that's chosen" {
   expect screen_after("c1300\rt").contains(each("Ash 1,300 1,300 0 1A:1,300", "Dale 60 60 0 3A:60"))
   expect screen_after(each("c1300\rtn", "c1300\rt\x1b[Bttn"))
     .contains("Beam 4 at (60, 0), radius 30 km")
@@ -289,11 +289,11 @@ test "nothing is marked or counted once every minimum is met" {
   expect screen_with(promised, 699, "").contains("1 town below minimum")
 }
 
-test "the count fits a small screen, however many towns are below their minimum" {
+test "the count of towns below their minimum fits a small screen, however large it is" {
   expect screen_with(List.filled(12_345, far_dale), 0, "").contains("12,345 towns below minimum")
 }
 
-test "the list has a column of minimums only if a town has one" {
+test "the list of towns has a column of minimums only if a town has one" {
   expect screen_with(promised, 2000, "t").contains("Minimum")
   expect not screen_after("t").contains("Minimum")
 }
