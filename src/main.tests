@@ -3,7 +3,7 @@ import sockets { FakeSignals }
 import system { FakeDisk, FakeEnv, FakeLog, FakeStdin, FakeStdout }
 import tasks
 import unix { FakeTerminal }
-import ./samples { list_header, town_header, town_header_with_minimum }
+import ./samples { list_header, stacked_list, town_header, town_header_with_minimum }
 
 fn disk_with_towns() -> FakeDisk {
   var disk = FakeDisk.new()
@@ -375,6 +375,18 @@ test "the report takes a blank beam list as a plan with no beams" {
   write_list("")
   expect run_report() == 0
   expect Stdout.out == "{report_header}Ash,700,0,0,700,0,no beam,\nBirch,40,0,0,40,0,no beam,\n"
+}
+
+test "the report goes by the beams' numbers, and not by their order in the list" {
+  write_files("{town_header}Ash,0,0,3600\n", stacked_list)
+  expect run_report() == 0
+  expect Stdout.out == "{report_header}Ash,3600,0,3600,0,0,,3C:1300 9B:1200 10A:1100\n"
+}
+
+test "a report that can't be printed is a failure" {
+  write_files("{town_header}Ash,0,0,3600\n", stacked_list)
+  Stdout.lost = true
+  expect run_report() == 1 and was_logged("can't print the report")
 }
 
 // Pins

@@ -56,6 +56,16 @@ pub fn saved_list(towns: [Town], layout: Layout) -> Text {
   format_beam_list(Plan(Frozen.of(copy towns), layout))
 }
 
+// Four beams over a town at (0, 0) that wants 3,600. They aren't in the order of their numbers, one
+// is pinned, and one has no band.
+pub const stacked_list = list_header + """
+  10,0,0,10,1100,A*,1100,3,50
+  9,0,0,10,1200,B,1200,3,50
+  3,0,0,10,1300,C,1300,3,50
+  4,0,0,10,1000,none,0,3,50
+
+  """
+
 // Generated towns and beams are kept close together, so that they often overlap.
 pub type Small = Int where 0 <= it <= 12
 

@@ -1,7 +1,7 @@
 import system { FakeDisk }
 import ./driver { opened, press, press_in, single_spaced }
 import ./layout { band_name }
-import ./samples { beam, layout_of, town }
+import ./samples { beam, layout_of, stacked_list, town }
 import ./towns { Mbps, Town }
 
 with Fs, Disk, FileInfo = FakeDisk.new()
@@ -20,6 +20,12 @@ fn sample_app() -> App {
   layout = layout_of([beam(0, 0, 40, 1000), beam(70, 0, 30), beam(300, -100, 50)], 1, 20)
   opened(villages, layout)
 }
+
+fn stacked_app() -> App { App([town(0, 0, 3600)], stacked_list) }
+
+fn app_without_demand() -> App { App([town(0, 0, 0, "Ash"), town(500, 0, 0, "Birch")], "") }
+
+fn line_under_map(screen: Str) -> Text { screen.lines()[22].trim() }
 
 // The screen after these keys, with single spaces between its words.
 fn screen_after(keys: Str) -> Text {
@@ -44,6 +50,14 @@ test "the screen shows the total, the beams and who is left short" {
   )
 }
 
+test "with no demand, every town is fully served, and a new beam goes over the first" {
+  var app = app_without_demand()
+  expect press(edit app, "").contains(
+    each("Served 0 of 0 Mbps (100%)", "Left short: 0 towns", "Every town is fully served.")
+  )
+  expect line_under_map(press(edit app, "n")).starts_with("Beam 1 at (0, 0),")
+}
+
 test "Tab goes around the beams" {
   expect screen_after(each("", "\t\t\t"))
     .contains("Beam 1 at (0, 0), radius 40 km: band A, 1,000 Mbps to 1 town")
@@ -53,6 +67,13 @@ test "Tab goes around the beams" {
 
 test "only neighbors that hold a band are blamed for a beam that has none" {
   expect screen_after("\t\tn").contains("no band, too close to 1A n/w add")
+}
+
+test "a pinned neighbor is blamed without its star, which the table of beams still shows" {
+  var app = stacked_app()
+  screen = press(edit app, shift_tab)
+  expect line_under_map(screen) == "Beam 4 at (0, 0), radius 10 km: no band, too close to 10A 9B 3C"
+  expect single_spaced(screen).contains("10 A* 1,100 1,100")
 }
 
 test "a screen of any size can be drawn" (columns: u8, rows: u8) {
@@ -85,6 +106,15 @@ test "removing a beam frees its band, and the others keep their numbers" {
   expect screen_after("x").contains("Beam 2 at (70, 0), radius 30 km: band A")
   expect screen_after("\t\tx").contains("Beam 2 at")
   expect screen_after("xxxx+h\t").contains("no beams yet")
+}
+
+test "= widens a beam as + does, Ctrl-X does nothing, and Delete removes it" {
+  var app = app_without_demand()
+  widened = press(edit app, "n=")
+  expect line_under_map(widened) == "Beam 1 at (0, 0), radius 40 km: band A, 0 Mbps to 0 towns"
+  (ctrl_x, delete) = ("\x18", "\x1b[3~")
+  expect press(edit app, ctrl_x) == widened
+  expect line_under_map(press(edit app, delete)).starts_with("There are no beams yet.")
 }
 
 test "a beam can't vanish or leave the map" {
@@ -121,6 +151,12 @@ test "the capacity, the bands and the separation can be set" {
   expect screen_after("b2\r").contains(each("Bands AB ", "2 B 40 100"))
   expect screen_after("b26\r").contains("Bands A-Z Separation 20 km")
   expect screen_after("g500\r").contains(each("Separation 500 km", "2 without a band"))
+}
+
+test "the top line names up to eight bands, and gives a range for more" {
+  var app = app_without_demand()
+  expect press(edit app, "b8\r").lines()[0].contains(" Bands ABCDEFGH ")
+  expect press(edit app, "b9\r").lines()[0].contains(" Bands A-I ")
 }
 
 test "a capacity or a separation may be 0" {
@@ -169,6 +205,11 @@ test "the shares under the list of towns are the chosen town's" {
   expect screen_after("t").contains("From beams 1A:1,000")
   expect screen_after("t{down.repeat(3)}").contains("From beams 3A:60")
   expect screen_after("c1300\rt{down.repeat(2)}").contains("From beams 1A:1,300")
+}
+
+test "the shares under the list of towns are in the order of the beam list, with no star" {
+  var app = stacked_app()
+  expect single_spaced(press(edit app, "t")).contains("│ From beams 10A:1,100 9B:1,200 3C:1,300 │")
 }
 
 test "the largest load and capacity are shown in full" {
@@ -223,6 +264,14 @@ test "the list of towns has the served ones too, and its keys act on the row tha
 test "? explains the keys and the marks" {
   expect screen_after("?").contains(each("set its capacity", "◐ partly served", "Esc close"))
   expect screen_after("?x\x1b") == screen_after("")
+}
+
+test "q closes the list of towns or the help without quitting, and so does a second ?" {
+  var app = stacked_app(), session = ui.Session.new((80, 24))
+  (opening, closing) = each(("t", "q"), ("?", "q"), ("?", "?"))
+  before = press_in(edit session, edit app, "")
+  expect press_in(edit session, edit app, opening) != before
+  expect press_in(edit session, edit app, closing) == before and not session.has_quit()
 }
 
 test "keys that are waiting when the program is stopped are dropped" {
