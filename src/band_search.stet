@@ -5,6 +5,7 @@ import random
 import ./bands { differ_only_in_bands, pins_fit, settle_bands }
 import ./layout { Band, Beam, Layout }
 import ./market { Market, Reading }
+import ./merit { Merit, count_with_band }
 import ./small_groups { best_bands, max_group_size }
 import ./towns { Town, max_mbps }
 
@@ -18,12 +19,13 @@ const seed = 1
 // steps, but only the last one knows that overlapping beams compete for the same towns.
 type Goal = most_beams | most_demand_in_reach | most_served
 
-// Mbps of the towns' minimums, and of their whole demand. The first outranks the second.
-data Score { minimums: Int = 0, demand: Int = 0 }
+// The Mbps that beams could carry of the towns' minimums, and of their whole demand. As in a Merit,
+// the first outranks the second.
+data Load { minimums: Int = 0, demand: Int = 0 }
 
-Score is Ordered
+Load is Ordered
 
-fn Score.add(edit self, other: Score) {
+fn Load.add(edit self, other: Load) {
   @minimums += other.minimums
   @demand += other.demand
 }
@@ -38,7 +40,7 @@ type Search {
   // The bands that each beam could take, since no neighbor is pinned to them.
   open_bands: List<List<Band>>,
   // What each beam would carry if it were the only one, counting only the minimums at stake.
-  lone_loads: List<Score>,
+  lone_loads: List<Load>,
 }
 
 type Readings { minimums: Reading, demand: Reading }
@@ -149,16 +151,27 @@ fn Search.read(self, beams: [Beam]) -> Readings {
 
 // Takes the readings for `before`, and returns those for `after` if it's the better choice.
 fn Search.judge(self, now: Readings, before: [Beam], after: [Beam], allows_tie: Bool) -> Readings? {
-  margin = if allows_tie { 0 } else { 1 }
-  least = (now.minimums.served, now.demand.served, count_with_band(before) + margin)
+  to_beat = Merit {
+    minimums: now.minimums.served,
+    demand: now.demand.served,
+    beams_with_band: count_with_band(before),
+  }
 
-  // Most changes can be refused without the time that a flow takes.
-  (most_demand, working) = (now.demand.ceiling(before, after), count_with_band(after))
-  if (now.minimums.ceiling(before, after), most_demand, working) < least { return none }
+  // Each flow brings a ceiling down to the true figure, so most changes are refused without the
+  // time that both take.
+  var at_most = Merit {
+    minimums: now.minimums.ceiling(before, after),
+    demand: now.demand.ceiling(before, after),
+    beams_with_band: count_with_band(after),
+  }
+
+  if not at_most.beats(to_beat, allows_tie) { return none }
   minimums = @minimums.read(after)
-  if (minimums.served, most_demand, working) < least { return none }
+  at_most.minimums = minimums.served
+  if not at_most.beats(to_beat, allows_tie) { return none }
   demand = @demand.read(after)
-  if (minimums.served, demand.served, working) < least { return none }
+  at_most.demand = demand.served
+  if not at_most.beats(to_beat, allows_tie) { return none }
 
   Readings { minimums, demand }
 }
@@ -228,8 +241,6 @@ fn Search.trades(self, before: [Beam], after: [Beam]) -> List<List<Size>> {
   changed.group_by(at => group_of[at]).values()
 }
 
-fn count_with_band(beams: [Beam]) -> Int { beams.count(beam => beam.band is not none) }
-
 fn positions_where(count: Size, is_wanted: fn(Size) -> Bool) -> List<Size> {
   var positions = List<Size>()
   for at in 0..count {
@@ -259,7 +270,7 @@ fn Search.new(towns: [Town], layout: Layout) -> Search {
     band_count: layout.band_count,
     open_bands: neighbors.map(near => bands_not_pinned(layout, near)),
     neighbors,
-    lone_loads: List.filled_by(count, at => Score {
+    lone_loads: List.filled_by(count, at => Load {
       minimums: lone_minimums[at],
       demand: lone_demand[at],
     }),
@@ -293,20 +304,19 @@ fn pool_towns(towns: [Town], beams: [Beam]) -> List<Town> {
   pools
 }
 
-// The score for this goal, and then the number of beams that have a band.
-fn Search.merit(self, goal: Goal, beams: [Beam]) -> (Score, Int) {
-  working = count_with_band(beams)
-  score = match goal {
-    :most_beams => Score { demand: working }
+// The merit of these bands, as far as this goal looks into it.
+fn Search.merit(self, goal: Goal, beams: [Beam]) -> Merit {
+  mbps = match goal {
+    :most_beams => Load {}
     :most_demand_in_reach => @demand_in_reach(beams)
-    :most_served => Score { minimums: @minimums.served(beams), demand: @demand.served(beams) }
+    :most_served => Load { minimums: @minimums.served(beams), demand: @demand.served(beams) }
   }
 
-  (score, working)
+  Merit { minimums: mbps.minimums, demand: mbps.demand, beams_with_band: count_with_band(beams) }
 }
 
-fn Search.demand_in_reach(self, beams: [Beam]) -> Score {
-  var total = Score {}
+fn Search.demand_in_reach(self, beams: [Beam]) -> Load {
+  var total = Load {}
   for at, beam in beams {
     if beam.band is not none { total.add(@lone_loads[at]) }
   }
@@ -318,8 +328,8 @@ fn Search.step_count(self, goal: Goal) -> Int {
   beam_count = @neighbors.size
   degree = @neighbors.sum(near => near.size) / beam_count
   work_to_move = beam_count + degree * degree
-  work_to_score = if goal is :most_served { @demand.coverage.work_per_flow() } else { beam_count }
-  min(max_steps_per_beam * beam_count, work_per_goal / (work_to_move + work_to_score))
+  work_to_measure = if goal is :most_served { @demand.coverage.work_per_flow() } else { beam_count }
+  min(max_steps_per_beam * beam_count, work_per_goal / (work_to_move + work_to_measure))
 }
 
 // Whether this beam has no band, and the pins around it leave one to try for.
@@ -328,17 +338,13 @@ fn Search.can_seek_band(self, beams: [Beam], at: Size) -> Bool {
 }
 
 // Returns the best beams that a random walk comes across. The walk may take a step that loses some
-// of the score, but is less and less likely to as it goes on.
+// of the merit, but is less and less likely to as it goes on.
 fn Search.anneal(self, goal: Goal, start: [Beam]) -> List<Beam> {
   var rng = random.new(seed)
   var current = copy start, merit = @merit(goal, start)
   var best = copy start, best_merit = merit
   typical_minimums = F64(@lone_loads.sum(load => load.minimums)) / F64(start.size)
-  typical_demand = if goal is :most_beams {
-    1.0
-  } else {
-    F64(@lone_loads.sum(load => load.demand)) / F64(start.size)
-  }
+  typical_demand = F64(@lone_loads.sum(load => load.demand)) / F64(start.size)
 
   steps = @step_count(goal)
   for step in 0..steps {
@@ -357,10 +363,12 @@ fn Search.anneal(self, goal: Goal, start: [Beam]) -> List<Beam> {
     }
 
     trial_merit = @merit(goal, trial)
-    (loss, typical_beam) = if trial_merit.0.minimums != merit.0.minimums {
-      (merit.0.minimums - trial_merit.0.minimums, typical_minimums)
+    (loss, typical_beam) = if goal is :most_beams {
+      (merit.beams_with_band - trial_merit.beams_with_band, 1.0)
+    } else if trial_merit.minimums != merit.minimums {
+      (merit.minimums - trial_merit.minimums, typical_minimums)
     } else {
-      (merit.0.demand - trial_merit.0.demand, typical_demand)
+      (merit.demand - trial_merit.demand, typical_demand)
     }
 
     temperature = 0.4 * typical_beam * F64(steps - step) / F64(steps)
@@ -379,7 +387,7 @@ fn Search.sweep(self, start: [Beam]) -> List<Beam> {
   var beams = copy start
   for at in 0..beams.size {
     if not @can_seek_band(beams, at) { continue }
-    var costs = List.filled(@band_count, Score {})
+    var costs = List.filled(@band_count, Load {})
     for near in @neighbors[at] {
       if beams[near].band is some(band) { costs[band].add(@lone_loads[near]) }
     }

@@ -1,6 +1,7 @@
 // Finds the very best bands for a few beams, by measuring every set of them that could have bands.
 // A set is a number, with a bit for each beam's position.
 import ./layout { Band, Beam, Layout }
+import ./merit { Merit }
 import ./towns { Town }
 
 pub const max_group_size = 8
@@ -10,20 +11,23 @@ data Choice { bands: [Band?; max_group_size] = [none; max_group_size], kept: Int
 
 fn is_in(set: Size, at: Size) -> Bool { (set >> at) & 1 == 1 }
 
-// The bands that meet the most of the minimums, then the most demand, and then leave the fewest
-// beams out. Of those, it changes the fewest, so bands that are already the best come back
-// unchanged.
+// The bands with the greatest merit. Of those, it changes the fewest, so bands that are already the
+// best come back unchanged.
 pub fn best_bands(towns: [Town], group: Layout) -> List<Band?> {
   require group.beams.size <= max_group_size
 
   minimums = served_by_each_set(towns, group.beams, town => town.minimum)
   demand = served_by_each_set(towns, group.beams, town => town.demand)
-  var best = Choice {}, best_merit = (0, 0, 0, 0)
+  var best = Choice {}, best_merit = Merit {}
   for set, possible in choices_by_set(group) {
     choice = possible else continue
-    working = choice.bands.count(band => band is not none)
-    merit = (minimums[set], demand[set], working, choice.kept)
-    if merit > best_merit { (best, best_merit) = (choice, merit) }
+    merit = Merit {
+      minimums: minimums[set],
+      demand: demand[set],
+      beams_with_band: choice.bands.count(band => band is not none),
+    }
+
+    if (merit, choice.kept) > (best_merit, best.kept) { (best, best_merit) = (choice, merit) }
   }
 
   best.bands[..group.beams.size]
