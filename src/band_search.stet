@@ -3,11 +3,12 @@
 import graph { UnionFind }
 import random
 import ./bands { differ_only_in_bands, pins_fit, settle_bands }
+import ./judge { Judge }
 import ./layout { Band, Beam, Layout }
-import ./market { Market, Reading }
 import ./merit { Merit, count_with_band }
+import ./positions { positions_where }
 import ./small_groups { best_bands, max_group_size }
-import ./towns { Town, max_mbps }
+import ./towns { Town }
 
 // The search runs after each key, so it's limited to about this many visits to a beam or a link for
 // each goal. Counting work and not time, with a fixed seed, gives every machine the same answer.
@@ -31,10 +32,7 @@ fn Load.add(edit self, other: Load) {
 }
 
 type Search {
-  // Pools stand in for the towns. See `pool_towns`.
-  demand: Market,
-  // The pools that have a minimum, wanting only that. A plan meets as much of this as can be met.
-  minimums: Market,
+  judge: Judge,
   band_count: Int,
   neighbors: List<List<Size>>,
   // The bands that each beam could take, since no neighbor is pinned to them.
@@ -42,8 +40,6 @@ type Search {
   // What each beam would carry if it were the only one, counting only the minimums at stake.
   lone_loads: List<Load>,
 }
-
-type Readings { minimums: Reading, demand: Reading }
 
 // Bands change only for the better: for more of the minimums, then more demand, and then fewer
 // beams left out. So colors don't jump about while the planner nudges a beam. `earlier` has the
@@ -85,7 +81,7 @@ fn Search.explore(self, edit layout: Layout) {
 
   // A trade that gives up a minimum is refused until another has met it, so it gets a second
   // chance.
-  if not @minimums.towns.is_empty() {
+  if not @judge.minimums.towns.is_empty() {
     @take_gains(edit layout, @anneal(:most_served, layout.beams))
   }
 
@@ -97,13 +93,13 @@ fn Search.explore(self, edit layout: Layout) {
 fn Search.take_gains(self, edit layout: Layout, found: [Beam]) {
   claim differ_only_in_bands(layout, old layout)
 
-  var readings = @read(layout.beams)
+  var readings = @judge.read(layout.beams)
   for trade in @trades(layout.beams, found) {
     // Nothing is gained unless a beam that was left out gets a band.
     if trade.all(at => layout.beams[at].band is not none) { continue }
 
     trial = with_bands(layout, trade, trade.map(at => found[at].band))
-    readings = @judge(readings, layout.beams, trial.beams, allows_tie: false) else continue
+    readings = @judge.approve(readings, layout.beams, trial.beams, allows_tie: false) else continue
     layout = trial
   }
 }
@@ -121,9 +117,9 @@ fn Search.solve_small_groups(self, edit layout: Layout) {
 
   group_of = groups.labels(layout.beams.size)
   var pools_of = List.filled(group_of.size, List<Town>())
-  for run in @demand.coverage.links.chunks_by(link => link.0) {
+  for run in @judge.demand.coverage.links.chunks_by(link => link.0) {
     (pool, beam) = run[0]
-    pools_of[group_of[beam]].push(@demand.towns[pool])
+    pools_of[group_of[beam]].push(@judge.demand.towns[pool])
   }
 
   for label, members in positions_where(group_of.size, _ => true).group_by(at => group_of[at]) {
@@ -145,37 +141,6 @@ fn with_bands(take layout: Layout, positions: [Size], bands: [Band?]) -> Layout 
   layout
 }
 
-fn Search.read(self, beams: [Beam]) -> Readings {
-  Readings { minimums: @minimums.read(beams), demand: @demand.read(beams) }
-}
-
-// Takes the readings for `before`, and returns those for `after` if it's the better choice.
-fn Search.judge(self, now: Readings, before: [Beam], after: [Beam], allows_tie: Bool) -> Readings? {
-  to_beat = Merit {
-    minimums: now.minimums.served,
-    demand: now.demand.served,
-    beams_with_band: count_with_band(before),
-  }
-
-  // Each flow brings a ceiling down to the true figure, so most changes are refused without the
-  // time that both take.
-  var at_most = Merit {
-    minimums: now.minimums.ceiling(before, after),
-    demand: now.demand.ceiling(before, after),
-    beams_with_band: count_with_band(after),
-  }
-
-  if not at_most.beats(to_beat, allows_tie) { return none }
-  minimums = @minimums.read(after)
-  at_most.minimums = minimums.served
-  if not at_most.beats(to_beat, allows_tie) { return none }
-  demand = @demand.read(after)
-  at_most.demand = demand.served
-  if not at_most.beats(to_beat, allows_tie) { return none }
-
-  Readings { minimums, demand }
-}
-
 // Gives each beam its former band back, unless that can't be done or makes the plan worse. One
 // beam's return may let another go back, so this repeats until none can. It ends, since each round
 // leaves a better plan, or one as good with fewer changes.
@@ -190,7 +155,7 @@ fn Search.undo_needless_changes(self, edit layout: Layout, former: [Beam]) {
   loop {
     // Making one change without another may have left a band free.
     settle_bands(edit layout)
-    var readings = @read(layout.beams), is_done = true
+    var readings = @judge.read(layout.beams), is_done = true
     for first in turns {
       if layout.beams[first].band == old_bands[first] { continue }
       returning = @must_go_back(first, layout.beams, old_bands) else continue
@@ -198,7 +163,8 @@ fn Search.undo_needless_changes(self, edit layout: Layout, former: [Beam]) {
 
       // Only a beam that gets a band again can make up for one that loses its own.
       if returning.any(at => layout.beams[at].band is none) {
-        readings = @judge(readings, layout.beams, trial.beams, allows_tie: true) else continue
+        readings =
+          @judge.approve(readings, layout.beams, trial.beams, allows_tie: true) else continue
       } else if returning.any(at => old_bands[at] is none) {
         continue
       }
@@ -241,32 +207,17 @@ fn Search.trades(self, before: [Beam], after: [Beam]) -> List<List<Size>> {
   changed.group_by(at => group_of[at]).values()
 }
 
-fn positions_where(count: Size, is_wanted: fn(Size) -> Bool) -> List<Size> {
-  var positions = List<Size>()
-  for at in 0..count {
-    if is_wanted(at) { positions.push(at) }
-  }
-
-  positions
-}
-
 fn Search.new(towns: [Town], layout: Layout) -> Search {
   count = layout.beams.size
-  pools = pool_towns(towns, layout.beams)
-  demand = Market(pools, layout.beams)
-  minimums = Market(
-    pools.filter(pool => pool.minimum > 0).map(pool => Town { ..pool, demand: pool.minimum }),
-    layout.beams,
-  )
+  judge = Judge(towns, layout.beams)
 
   // A minimum that's safe without a beam is no reason for that beam to have a band.
-  lone_minimums = minimums.lone_loads(layout.beams, minimums.at_stake(layout.beams))
-  lone_demand = demand.lone_loads(layout.beams, List.filled(pools.size, true))
+  lone_minimums = judge.minimums.lone_loads(layout.beams, judge.minimums.at_stake(layout.beams))
+  lone_demand = judge.demand.lone_loads(layout.beams, List.filled(judge.demand.towns.size, true))
   neighbors =
     List.filled_by(count, at => positions_where(count, other => layout.are_neighbors(at, other)))
   Search {
-    demand,
-    minimums,
+    judge,
     band_count: layout.band_count,
     open_bands: neighbors.map(near => bands_not_pinned(layout, near)),
     neighbors,
@@ -287,48 +238,35 @@ fn bands_not_pinned(layout: Layout, among: [Size]) -> List<Band> {
   open
 }
 
-// Towns that are under the same beams can be served as one, which makes each flow much quicker.
-fn pool_towns(towns: [Town], beams: [Beam]) -> List<Town> {
-  var pools = List<Town>(), pool_under = Map<List<Size>, Size>()
-  for town in towns {
-    over = positions_where(beams.size, at => beams[at].spot.covers(town.place))
-    if pool_under.get(over) is some(at) and pools[at].demand + town.demand <= max_mbps {
-      pools[at].demand += town.demand
-      pools[at].minimum += town.minimum
-    } else {
-      pool_under[over] = pools.size
-      pools.push(town)
-    }
-  }
-
-  pools
-}
-
 // The merit of these bands, as far as this goal looks into it.
 fn Search.merit(self, goal: Goal, beams: [Beam]) -> Merit {
-  mbps = match goal {
-    :most_beams => Load {}
-    :most_demand_in_reach => @demand_in_reach(beams)
-    :most_served => Load { minimums: @minimums.served(beams), demand: @demand.served(beams) }
+  match goal {
+    :most_beams => Merit { beams_with_band: count_with_band(beams) }
+    :most_demand_in_reach => @merit_in_reach(beams)
+    :most_served => @judge.merit(beams)
   }
-
-  Merit { minimums: mbps.minimums, demand: mbps.demand, beams_with_band: count_with_band(beams) }
 }
 
-fn Search.demand_in_reach(self, beams: [Beam]) -> Load {
+// As if each beam had its towns to itself.
+fn Search.merit_in_reach(self, beams: [Beam]) -> Merit {
   var total = Load {}
   for at, beam in beams {
     if beam.band is not none { total.add(@lone_loads[at]) }
   }
 
-  total
+  Merit { minimums: total.minimums, demand: total.demand, beams_with_band: count_with_band(beams) }
 }
 
 fn Search.step_count(self, goal: Goal) -> Int {
   beam_count = @neighbors.size
   degree = @neighbors.sum(near => near.size) / beam_count
   work_to_move = beam_count + degree * degree
-  work_to_measure = if goal is :most_served { @demand.coverage.work_per_flow() } else { beam_count }
+  work_to_measure = if goal is :most_served {
+    @judge.demand.coverage.work_per_flow()
+  } else {
+    beam_count
+  }
+
   min(max_steps_per_beam * beam_count, work_per_goal / (work_to_move + work_to_measure))
 }
 

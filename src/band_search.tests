@@ -161,21 +161,6 @@ test "the search finds the best bands for any number of simple islands" (
   }
 }
 
-test "the search measures what a plan would serve" (
-  drawn_towns: List<SmallTown>,
-  drawn_beams: List<SmallBeam>,
-) {
-  (towns, beams) = (towns_from(drawn_towns), beams_from(drawn_beams))
-  merit = Search(towns, layout_of(beams, 2)).merit(:most_served, beams)
-  expect Met { minimums: merit.minimums, demand: merit.demand } == outcome_of(towns, beams).met
-}
-
-test "towns under the same beams may want more together than any one town can" {
-  beams = List.filled(3, beam(0, 0, 5, max_mbps, band: 0))
-  search = Search([town(0, 0, max_mbps), town(1, 0, max_mbps), town(2, 0, 1)], layout_of(beams, 1))
-  expect search.merit(:most_served, beams).demand == 2 * max_mbps + 1
-}
-
 fn small_map(edit rng: random.Rng, has_minimums: Bool) -> (List<Town>, Layout) {
   towns = List.filled_by(20, _ => {
     (x, y, demand) = (rng.below(100), rng.below(100), rng.below(60))
