@@ -2,11 +2,12 @@
 // proposes: a Plan settles whatever comes out of here, so no claim depends on the search.
 import graph { UnionFind }
 import random
-import ./bands { differ_only_in_bands, pins_fit, settle_bands }
+import ./bands { differ_only_in_bands, pins_fit, settle_bands, with_bands }
 import ./judge { Judge }
-import ./layout { Band, Beam, Layout }
+import ./layout { Band, Beam, Layout, Neighbors }
 import ./merit { Merit, count_with_band }
 import ./positions { positions_where }
+import ./retuning { undo_needless_changes, undo_needless_swaps }
 import ./small_groups { best_bands, max_group_size }
 import ./towns { Town }
 
@@ -34,44 +35,31 @@ fn Load.add(edit self, other: Load) {
 type Search {
   judge: Judge,
   band_count: Int,
-  neighbors: List<List<Size>>,
+  neighbors: Neighbors,
   // The bands that each beam could take, since no neighbor is pinned to them.
   open_bands: List<List<Band>>,
   // What each beam would carry if it were the only one, counting only the minimums at stake.
   lone_loads: List<Load>,
 }
 
-// Bands change only for the better: for more of the minimums, then more demand, and then fewer
-// beams left out. So colors don't jump about while the planner nudges a beam. `earlier` has the
-// beams as they were before the edit, or as they were listed.
-pub fn improve_bands(towns: [Town], edit layout: Layout, earlier: [Beam]) {
+// Bands change only where they have to, or for a plan of greater merit, since every change
+// interrupts customers. `old_beams` are the beams as they were before the edit, or as they were
+// listed.
+pub fn improve_bands(towns: [Town], edit layout: Layout, old_beams: [Beam]) {
   proved require pins_fit(layout)
   claim differ_only_in_bands(layout, old layout)
 
   settle_bands(edit layout)
 
-  former = former_beams(layout.beams, earlier)
-  is_any_left_out = count_with_band(layout.beams) < layout.beams.size
-  retuned = positions_where(
-    former.size,
-    at => former[at].band is not none and former[at].band != layout.beams[at].band,
-  )
-  if not is_any_left_out and retuned.is_empty() { return }
-
-  // If every beam has a band, no choice serves more, so the towns needn't be measured.
-  search = Search(if is_any_left_out { towns } else { [] }, layout)
-  if is_any_left_out {
-    search.explore(edit layout)
-    search.solve_small_groups(edit layout)
+  // If every beam has a band, no other choice is better.
+  if count_with_band(layout.beams) == layout.beams.size {
+    return undo_needless_swaps(edit layout, old_beams)
   }
 
-  search.undo_needless_changes(edit layout, former)
-}
-
-// What each of these beams was earlier. One that's new had no band.
-fn former_beams(beams: [Beam], earlier: [Beam]) -> List<Beam> {
-  by_number = Map.of(earlier, beam => (beam.number, beam))
-  beams.map(beam => by_number.get(beam.number) else Beam { ..beam, band: none, is_pinned: false })
+  search = Search(towns, layout)
+  search.explore(edit layout)
+  search.solve_small_groups(edit layout)
+  undo_needless_changes(edit layout, old_beams, search.neighbors, search.judge)
 }
 
 fn Search.explore(self, edit layout: Layout) {
@@ -130,67 +118,6 @@ fn Search.solve_small_groups(self, edit layout: Layout) {
   }
 }
 
-// Only unpinned beams' bands are taken, so the claim doesn't depend on what the search does.
-fn with_bands(take layout: Layout, positions: [Size], bands: [Band?]) -> Layout {
-  claim differ_only_in_bands(result, old layout)
-
-  for index, at in positions {
-    if not layout.beams[at].is_pinned { layout.beams[at].band = bands[index] }
-  }
-
-  layout
-}
-
-// Gives each beam its former band back, unless that can't be done or makes the plan worse. One
-// beam's return may let another go back, so this repeats until none can. It ends, since each round
-// leaves a better plan, or one as good with fewer changes.
-fn Search.undo_needless_changes(self, edit layout: Layout, former: [Beam]) {
-  proved require pins_fit(layout)
-  claim differ_only_in_bands(layout, old layout)
-
-  // A beam that was moved into a clash is the first to give way, so its turn is last.
-  turns =
-    List.filled_by(former.size, at => at).sorted_by(at => former[at].spot != layout.beams[at].spot)
-  old_bands = former.map(beam => beam.band)
-  loop {
-    // Making one change without another may have left a band free.
-    settle_bands(edit layout)
-    var readings = @judge.read(layout.beams), is_done = true
-    for first in turns {
-      if layout.beams[first].band == old_bands[first] { continue }
-      returning = @must_go_back(first, layout.beams, old_bands) else continue
-      trial = with_bands(layout, returning, returning.map(at => old_bands[at]))
-
-      // Only a beam that gets a band again can make up for one that loses its own.
-      if returning.any(at => layout.beams[at].band is none) {
-        readings =
-          @judge.approve(readings, layout.beams, trial.beams, allows_tie: true) else continue
-      } else if returning.any(at => old_bands[at] is none) {
-        continue
-      }
-
-      (layout, is_done) = (trial, false)
-    }
-
-    if is_done { return }
-  }
-}
-
-// The beams that have to go back to their old bands if `first` does, or none if they can't.
-fn Search.must_go_back(self, first: Size, beams: [Beam], old_bands: [Band?]) -> List<Size>? {
-  var returning = Set.of([first]), waiting: List<Size> = [first]
-  while waiting.pop() is some(at) {
-    band = old_bands[at] else continue
-    if band >= @band_count { return none }
-    for near in @neighbors[at] {
-      if beams[near].band == some(band) and returning.add(near) { waiting.push(near) }
-      if old_bands[near] == some(band) and returning.has(near) { return none }
-    }
-  }
-
-  returning.keys()
-}
-
 // Groups the beams whose bands differ into trades, each of which can be made without the others and
 // cause no clash. A beam is in the same trade as any neighbor whose band it takes.
 fn Search.trades(self, before: [Beam], after: [Beam]) -> List<List<Size>> {
@@ -214,8 +141,7 @@ fn Search.new(towns: [Town], layout: Layout) -> Search {
   // A minimum that's safe without a beam is no reason for that beam to have a band.
   lone_minimums = judge.minimums.lone_loads(layout.beams, judge.minimums.at_stake(layout.beams))
   lone_demand = judge.demand.lone_loads(layout.beams, List.filled(judge.demand.towns.size, true))
-  neighbors =
-    List.filled_by(count, at => positions_where(count, other => layout.are_neighbors(at, other)))
+  neighbors = layout.neighbors()
   Search {
     judge,
     band_count: layout.band_count,

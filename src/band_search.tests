@@ -246,10 +246,10 @@ test "a valuable beam moves to another band, to make room for one beside a pin" 
 
 test "of two beams that could go back to one band, the one that was moved gives way" {
   moved = each(0, 1)
-  var earlier = layout_of([beam(0, 0, 5, band: 0), beam(9, 0, 5, band: 0)], 3)
-  earlier.beams[moved].spot.center.y = 500
+  var old_beams = layout_of([beam(0, 0, 5, band: 0), beam(9, 0, 5, band: 0)], 3).beams
+  old_beams[moved].spot.center.y = 500
   var layout = layout_of([beam(0, 0, 5, band: 1), beam(9, 0, 5, band: 2)], 3)
-  improve_bands([], edit layout, earlier.beams)
+  improve_bands([], edit layout, old_beams)
   expect layout.beams[moved].band != some(0) and layout.beams[1 - moved].band == some(0)
 }
 

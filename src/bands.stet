@@ -77,6 +77,18 @@ pub spec fn keeps_clear_bands(after: Layout, before: Layout) -> Bool {
   }
 }
 
+// Gives the beams at these positions these bands. Pinned beams keep their own, so the claim doesn't
+// depend on what a search proposes.
+pub fn with_bands(take layout: Layout, positions: [Size], bands: [Band?]) -> Layout {
+  claim differ_only_in_bands(result, old layout)
+
+  for index, at in positions {
+    if not layout.beams[at].is_pinned { layout.beams[at].band = bands[index] }
+  }
+
+  layout
+}
+
 // Why a layout's pins can't all be kept.
 pub type PinConflict = missing_band(BeamNumber, Band) | too_close(BeamNumber, BeamNumber, Band)
 

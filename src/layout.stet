@@ -1,5 +1,6 @@
 // The beams that the planner has placed, and the bands that they have to share.
 import ./geometry { Separation, Spot, are_too_close }
+import ./positions { positions_where }
 import ./towns { Mbps }
 
 // Bands are named by the letters A to Z.
@@ -25,6 +26,14 @@ pub fn Layout.are_neighbors(self, a: Size, b: Size) -> Bool {
   require a < @beams.size, b < @beams.size
 
   a != b and are_too_close(@beams[a].spot, @beams[b].spot, @separation)
+}
+
+// For each beam, the positions of those that are too close to share its band.
+pub type Neighbors = List<List<Size>>
+
+pub fn Layout.neighbors(self) -> Neighbors {
+  count = @beams.size
+  List.filled_by(count, at => positions_where(count, other => @are_neighbors(at, other)))
 }
 
 pub fn band_name(band: Band) -> Text { "{Char(u8('A' + band))}" }

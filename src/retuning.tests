@@ -12,7 +12,7 @@ import ./towns { Town }
 
 // A beam that's new had no band.
 fn old_band(before: Layout, one: Beam) -> Band? {
-  (try before.beams.first_where(earlier => earlier.number == one.number)).band
+  (try before.beams.first_where(old_beam => old_beam.number == one.number)).band
 }
 
 // Puts one beam's old band back, and then those of the beams that have to follow. Returns none if
