@@ -8,7 +8,7 @@ import ./layout { Band, Beam, Layout, Neighbors }
 import ./merit { Merit, count_with_band }
 import ./positions { positions_where }
 import ./retuning { undo_needless_changes, undo_needless_swaps }
-import ./small_groups { best_bands, max_group_size }
+import ./small_groups { solve_small_groups }
 import ./towns { Town }
 
 // The search runs after each key, so it's limited to about this many visits to a beam or a link for
@@ -58,7 +58,7 @@ pub fn improve_bands(towns: [Town], edit layout: Layout, old_beams: [Beam]) {
 
   search = Search(towns, layout)
   search.explore(edit layout)
-  search.solve_small_groups(edit layout)
+  solve_small_groups(edit layout, search.neighbors, search.judge.demand)
   undo_needless_changes(edit layout, old_beams, search.neighbors, search.judge)
 }
 
@@ -89,32 +89,6 @@ fn Search.take_gains(self, edit layout: Layout, found: [Beam]) {
     trial = with_bands(layout, trade, trade.map(at => found[at].band))
     readings = @judge.approve(readings, layout.beams, trial.beams, allows_tie: false) else continue
     layout = trial
-  }
-}
-
-// The walks' work is limited, so on a large map they leave most groups unvisited. But a group with
-// no neighbor outside it shares no town with the rest either, and a small one can be solved
-// exactly.
-fn Search.solve_small_groups(self, edit layout: Layout) {
-  claim differ_only_in_bands(layout, old layout)
-
-  var groups = UnionFind()
-  for at, near in @neighbors {
-    for other in near { _ = groups.union(at, other) }
-  }
-
-  group_of = groups.labels(layout.beams.size)
-  var pools_of = List.filled(group_of.size, List<Town>())
-  for run in @judge.demand.coverage.links.chunks_by(link => link.0) {
-    (pool, beam) = run[0]
-    pools_of[group_of[beam]].push(@judge.demand.towns[pool])
-  }
-
-  for label, members in positions_where(group_of.size, _ => true).group_by(at => group_of[at]) {
-    if members.size > max_group_size { continue }
-    group = Layout { ..layout, beams: members.map(at => layout.beams[at]) }
-    if count_with_band(group.beams) == members.size { continue }
-    layout = with_bands(layout, members, best_bands(pools_of[label], group))
   }
 }
 

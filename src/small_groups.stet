@@ -1,19 +1,48 @@
-// Finds the very best bands for a few beams, by measuring every set of them that could have bands.
-// A set is a number, with a bit for each beam's position.
-import ./layout { Band, Beam, Layout }
-import ./merit { Merit }
+// Finds the very best bands for each small group of beams, which the walks can't do on a large map,
+// since their work is limited. A group with no neighbor outside it shares no town with the rest
+// either, so it can be solved by itself, by measuring every set of its beams that could have bands.
+import graph { UnionFind }
+import ./bands { differ_only_in_bands, with_bands }
+import ./layout { Band, Beam, Layout, Neighbors }
+import ./market { Market }
+import ./merit { Merit, count_with_band }
+import ./positions { positions_where }
 import ./towns { Town }
 
-pub const max_group_size = 8
+const max_group_size = 8
+
+pub fn solve_small_groups(edit layout: Layout, neighbors: Neighbors, demand: Market) {
+  claim differ_only_in_bands(layout, old layout)
+
+  var groups = UnionFind()
+  for at, near in neighbors {
+    for other in near { _ = groups.union(at, other) }
+  }
+
+  group_of = groups.labels(layout.beams.size)
+  var towns_of = List.filled(group_of.size, List<Town>())
+  for run in demand.coverage.links.chunks_by(link => link.0) {
+    (town, beam) = run[0]
+    towns_of[group_of[beam]].push(demand.towns[town])
+  }
+
+  for label, members in positions_where(group_of.size, _ => true).group_by(at => group_of[at]) {
+    if members.size > max_group_size { continue }
+    group = Layout { ..layout, beams: members.map(at => layout.beams[at]) }
+    if count_with_band(group.beams) == members.size { continue }
+    layout = with_bands(layout, members, best_bands(towns_of[label], group))
+  }
+}
 
 // A way to give bands to a set of beams, and how many of them it leaves on the band that they have.
 data Choice { bands: [Band?; max_group_size] = [none; max_group_size], kept: Int = 0 }
 
+// A set is a number, with a bit for each beam's position in its group.
 fn is_in(set: Size, at: Size) -> Bool { (set >> at) & 1 == 1 }
 
 // The bands with the greatest merit. Of those, it changes the fewest, so bands that are already the
 // best come back unchanged.
-pub fn best_bands(towns: [Town], group: Layout) -> List<Band?> {
+fn best_bands(towns: [Town], group: Layout) -> List<Band?> {
   require group.beams.size <= max_group_size
 
   minimums = served_by_each_set(towns, group.beams, town => town.minimum)
