@@ -1,3 +1,4 @@
+import random
 import ./merit_model { Met, Outcome, best_possible, met_by, outcome_of }
 import ./plan { Plan }
 import ./samples { SmallBeam, SmallTown, beam, beams_from, layout_of, pinned, town, towns_from }
@@ -10,11 +11,11 @@ fn searched(towns: [Town], start: Layout) -> Plan {
   plan
 }
 
-// Groups of more than eight beams rely on the walks alone, so those are also measured by
-// themselves.
+// Groups of more than eight beams rely on the walks and the sweep alone, so those are also measured
+// by themselves.
 fn walked(towns: [Town], take layout: Layout) -> Plan {
   settle_bands(edit layout)
-  Search(towns, layout).explore(edit layout)
+  walk_and_sweep(edit layout, layout.neighbors(), Judge(towns, layout.beams))
   Plan(Frozen.of(copy towns), layout)
 }
 
