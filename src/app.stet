@@ -1,14 +1,15 @@
-// The state of the interface, and what the planner can do to it. It knows nothing of the terminal
-// or of files.
+// The state of the interface, and what the planner can do to it. It knows nothing of the
+// terminal, and leaves the file's state to src/list_file.stet.
 import cores
 import ./band_search { improve_bands }
 import ./bands {
   PinConflict, differ_only_in_bands, find_pin_conflict, has_no_clash, is_free, pins_fit,
   settle_bands, wastes_no_band,
 }
-import ./beam_list { format_beam_list, parse_beam_list, without_blank_rows }
+import ./beam_list { parse_beam_list }
 import ./geometry { Spot }
 import ./layout { Beam, Layout }
+import ./list_file { ListFile }
 import ./plan { Plan }
 import ./setting { Setting }
 import ./towns { Town }
@@ -42,11 +43,7 @@ pub type App {
   pub report_row: Size = 0,
   // Why the last key didn't work.
   pub warning: Text? = none,
-  // The list that the file holds, blank rows aside, or none once a failed save or an outside change
-  // has put that in doubt.
-  saved_list: Frozen<Text>?,
-  // The text that was last opened or saved, and the lists that failed saves may have left since.
-  pub readonly own_texts: List<Frozen<Text>>,
+  pub file: ListFile,
   past: List<Frozen<Snapshot>> = [],
   undone: List<Frozen<Snapshot>> = [],
 }
@@ -69,7 +66,7 @@ pub fn App.new(take town_list: List<Town>, beam_list: Str) -> App {
     }
   }
 
-  claim if succeeds { result.own_texts is [only] and only.value == beam_list }
+  claim if succeeds { result.file.own_texts is [only] and only.value == beam_list }
 
   towns = Frozen.of(town_list)
   list = parse_beam_list(beam_list)
@@ -79,12 +76,10 @@ pub fn App.new(take town_list: List<Town>, beam_list: Str) -> App {
     improve_bands(towns.value, edit layout, list.layout.beams)
   }
 
-  saved_list = without_blank_rows(beam_list) catch _ { panic("it has just been parsed") }
   App {
     plan: Frozen.of(Plan(towns, layout)),
     region: Region.around(towns.value),
-    saved_list: Frozen.of(saved_list),
-    own_texts: [Frozen.of(copy beam_list)],
+    file: ListFile(beam_list),
   }
 }
 
@@ -227,7 +222,7 @@ pub fn App.toggle_pin(edit self) {
   @replan(layout, @selected)
 }
 
-fn App.warn(edit self, warning: Str) { @warning = warning }
+pub fn App.warn(edit self, warning: Str) { @warning = warning }
 
 // Only the planner may choose which pin to give up.
 fn App.refuse(edit self, conflict: PinConflict) { @warn("Not changed: {conflict}.") }
@@ -267,6 +262,11 @@ pub fn App.open_dialog(edit self, dialog: Dialog) {
   @dialog = dialog
 }
 
+// If this takes the place of the question before quitting, overwriting quits too.
+pub fn App.ask_to_overwrite(edit self) {
+  (@dialog, @warning) = (:overwrite(then_quits: @dialog == :quit), none)
+}
+
 pub fn App.close_dialog(edit self) { (@dialog, @warning) = (none, none) }
 
 // Entering nothing keeps the value. A wrong entry leaves the dialog open, to be corrected.
@@ -281,32 +281,4 @@ pub fn App.enter_setting(edit self, setting: Setting) {
   @close_dialog()
 }
 
-pub fn App.has_unsaved_changes(self) -> Bool {
-  saved = @saved_list else return true
-  if saved.value.is_blank() { return @plan.layout != Layout {} }
-  saved.value != format_beam_list(@plan.value)
-}
-
-// Whether a save may replace this text without asking.
-pub fn App.may_replace(self, text: Str) -> Bool {
-  text.is_blank()
-    or @own_texts.any(own => own.value == text)
-    or text == format_beam_list(@plan.value)
-}
-
-pub fn App.note_saved(edit self, take list: Text) {
-  saved = Frozen.of(list)
-  (@saved_list, @own_texts) = (saved, [saved])
-}
-
-// A save can fail after it has replaced the file.
-pub fn App.note_failed_save(edit self, take list: Text, reason: Str) {
-  @saved_list = none
-  @own_texts.push(Frozen.of(list))
-  @warn("Not saved: {reason}")
-}
-
-pub fn App.note_outside_change(edit self) {
-  (@saved_list, @warning) = (none, none)
-  @dialog = :overwrite(then_quits: @dialog == :quit)
-}
+pub fn App.has_unsaved_changes(self) -> Bool { not @file.holds(@plan.value) }

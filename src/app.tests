@@ -1,5 +1,6 @@
 import random
 import tasks
+import ./beam_list { format_beam_list }
 import ./driver { opened }
 import ./layout { Band, BandCount }
 import ./samples {

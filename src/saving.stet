@@ -1,4 +1,5 @@
-// The beam list's file.
+// Reads and writes the beam list's file, and tells the planner how a save went. The rule for when
+// to ask first is in src/list_file.stet.
 import io
 import ./app { App }
 import ./beam_list { format_beam_list }
@@ -35,7 +36,7 @@ spec fn found_no_change(app: App, path: Path) -> Bool {
   last current_text(path) returned some(text)
     and (text.is_blank()
       or text == format_beam_list(app.plan.value)
-      or any own in app.own_texts { own.value == text })
+      or any own in app.file.own_texts { own.value == text })
 }
 
 // Returns whether it worked. If it didn't, the screen says why, or asks whether to overwrite a
@@ -46,12 +47,13 @@ pub fn save(edit app: App, path: Path) -> Bool {
   claim overwrite called or not found_no_change(old app, path)
   claim overwrite.calls.size <= 1, result == overwrite returned true
   claim overwrite called
-    or (app.dialog is some(:overwrite(_)) and app.own_texts == (old app).own_texts)
+    or (app.dialog is some(:overwrite(_)) and app.file.own_texts == (old app).file.own_texts)
   claim app.plan == (old app).plan
   claim never uses files except [current_text, overwrite]
 
-  if current_text(path) is some(text) and app.may_replace(text) { return overwrite(edit app, path) }
-  app.note_outside_change()
+  if app.file.may_replace(current_text(path), app.plan.value) { return overwrite(edit app, path) }
+  app.file.note_outside_change()
+  app.ask_to_overwrite()
   false
 }
 
@@ -63,18 +65,19 @@ pub fn overwrite(edit app: App, path: Path) -> Bool {
   }
 
   claim result == io.save returned _
-  claim app.own_texts.last() is some(newest)
+  claim app.file.own_texts.last() is some(newest)
     and newest.value == format_beam_list((old app).plan.value)
-    and app.own_texts == if result { [newest] } else { (old app).own_texts + [newest] }
+    and app.file.own_texts == if result { [newest] } else { (old app).file.own_texts + [newest] }
   claim app.plan == (old app).plan
   claim never uses files except [io.save]
 
   list = format_beam_list(app.plan.value)
   io.save(path, list) catch e {
-    app.note_failed_save(list, "{e}")
+    app.file.note_failed_save(list)
+    app.warn("Not saved: {e}")
     return false
   }
 
-  app.note_saved(list)
+  app.file.note_saved(list)
   true
 }
