@@ -40,7 +40,7 @@ pub type App {
   // The text in a setting's dialog.
   pub typed: Text = "",
   // The row that's chosen in the list of towns.
-  pub report_row: Size = 0,
+  pub town_row: Size = 0,
   // Why the last key didn't work.
   pub warning: Text? = none,
   pub file: ListFile,
@@ -258,7 +258,7 @@ fn App.restore(edit self, snapshot: Snapshot) -> Frozen<Snapshot>? {
 pub fn App.open_dialog(edit self, dialog: Dialog) {
   if dialog == :setting(:capacity) and @selected_beam() is none { return }
   @typed.clear()
-  @report_row = 0
+  @town_row = 0
   @dialog = dialog
 }
 

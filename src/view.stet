@@ -6,7 +6,7 @@ import ./dialogs
 import ./keys { handle_key }
 import ./map { draw_map }
 import ./panels
-import ./town_report { town_report }
+import ./towns_dialog { towns_dialog }
 import ./viewport { Viewport }
 
 const min_sidebar_width = 32
@@ -42,7 +42,7 @@ pub fn show(edit app: App, path: Path) {
   dialog = app.dialog else return
   match dialog {
     :setting(setting) => dialogs.setting_dialog(edit app, setting)
-    :towns => town_report(edit app)
+    :towns => towns_dialog(edit app)
     :help => dialogs.help_dialog(edit app)
     :quit => dialogs.quit_dialog(edit app, path)
     :overwrite(then_quits) => dialogs.overwrite_dialog(edit app, path, then_quits)

@@ -1,4 +1,4 @@
-// A list of every town, with how its demand is divided.
+// The box that `t` opens: a list of every town, with how its demand is divided.
 import extra/term_ui as ui
 import extra/tui { Style }
 import ./app { App, Width }
@@ -17,22 +17,22 @@ table heading(column: Column) -> ui.TableColumn {
   :sources => ui.TableColumn { title: "From beams" }
 }
 
-pub fn town_report(edit app: App) {
+pub fn towns_dialog(edit app: App) {
   plan = app.plan
   order = neediest_first(plan.value)
   has_minimums = plan.towns.value.any(town => town.minimum > 0)
   columns = Column.all.filter(column => has_minimums or column != :minimum)
   ui.dialog("towns", "Towns, in Mbps", width: :percent(96), height: :percent(90), () => {
-    app.report_row = ui.table_list(
+    app.town_row = ui.table_list(
       "rows",
       columns.map(column => heading(column)),
       order.size,
-      app.report_row,
+      app.town_row,
       (row, column) => cell(plan.value, order[row], columns[column]),
     )
 
     // A row has room for only a few beams.
-    chosen = order[app.report_row]
+    chosen = order[app.town_row]
     if plan.service.served[chosen] > 0 { ui.text("From beams {sources(plan.value, chosen)}") }
     ui.label("arrows choose  n/w add a narrow or wide beam here  Esc close", style: panels.muted)
 
