@@ -1,6 +1,14 @@
 # Satellite Beam Patchwork
 
-A full-screen terminal program for placing wide and narrow satellite beams over a map of towns. After each key it shares out the frequency bands, divides each town's demand among the beams over it, and shows who is left short.
+This is a terminal program for planning a broadband satellite's beams. Each beam covers a round spot on the ground and has a limited capacity, and beams that are close together can't share a frequency band. You place the beams over a map of towns. After each edit, the program gives them bands, divides each town's demand among the beams over it, and shows who is left short.
+
+## Your first plan
+
+Build the program, and open a copy of the example's beam list, since saving replaces that file. Use a color terminal of at least 80 by 24.
+
+    stet build
+    cp examples/beams.csv tmp/plan.csv
+    tmp/main examples/towns.csv tmp/plan.csv
 
 ```text
  Served 7,220 of 8,950 Mbps (80%)  ██████████░░░  Bands ABCD  Separation 200 km
@@ -29,14 +37,27 @@ A full-screen terminal program for placing wide and narrow satellite beams over 
  n/w add  arrows move  +/- size  Tab next  t towns  s save  q quit  ? more
 ```
 
-A town is `●` if it's fully served, `◐` if partly, and `○` if not at all, or `▼` if it's below its minimum. `4B` is beam 4 on band B, `4B*` would be that beam pinned to it, and `4!` would be beam 4 with no band.
+A town is `●` if it's fully served, `◐` if partly, and `○` if not at all. `4B` is beam 4 on band B, and `4!` would be beam 4 with no band. The selected beam is in brackets. The example's demand is made up.
 
-## Running it
+1. Press `p` to pin beam 1, over Madrid, so that your edits can't change its band. It now shows as `1A*`.
+2. Palma is furthest short, by 290 Mbps. Press `n` to add a narrow beam over it. Beam 9 gets band B, and the total that's served rises to 7,510 Mbps.
+3. Press the left arrow to move the new beam, and `u` to undo that.
+4. Press `s` to save the list, and `q` to quit. Closing the terminal would lose whatever isn't saved.
 
-    stet build
-    tmp/main examples/towns.csv examples/beams.csv
+Now print the plan's report, which is CSV with a row for each town. These are its first lines:
 
-The second file is the beam list, which `s` saves. Name one that doesn't exist to start with no beams. Closing the terminal loses whatever isn't saved. The program is best in a color terminal of at least 80 by 24.
+    $ tmp/main --report examples/towns.csv tmp/plan.csv
+    name,demand_mbps,minimum_mbps,served_mbps,short_mbps,below_minimum_mbps,why,beams
+    Madrid,1500,0,1500,0,0,,1A:1000 4B:500
+    Barcelona,950,0,950,0,0,,2A:950
+    Lisboa,820,0,820,0,0,,3A:820
+    Valencia,560,0,523,37,0,beams full,6C:523
+
+Madrid gets 1,000 Mbps from beam 1 and 500 from beam 4. Valencia is 37 short, because the only beam over it is full.
+
+The report gives the plan that the screen would open with, and its beam list has to exist. It needs no terminal, writes no file, and exits with 0 even if towns are short or below their minimum.
+
+## Keys
 
 | Key | What it does |
 |-|-|
@@ -52,109 +73,92 @@ The second file is the beam list, which `s` saves. Name one that doesn't exist t
 | `u` `r` | Undo or redo |
 | `s` `q` `?` | Save, quit or show the keys |
 
-## Pins
+## Your own files
 
-An edit in one place can change the bands of beams elsewhere, which would interrupt a beam that's in service. `p` pins the selected beam to the band that it has, and `p` again unpins it. Both are edits, with undo and redo. Pinning changes no band and no load, but unpinning looks for better bands, as other edits do. A beam with no band can't be pinned, and a new one starts unpinned.
-
-A pinned beam can still be moved, resized, removed or given another capacity. It keeps its band even where other bands would meet more of the minimums or more demand. Unpinned beams give way to it, and the best bands for them are looked for around the pins. It has a `*` on the map and in the table of beams, as in `5C*`. The report follows the pins, but has no `*`.
-
-Pins don't give way to each other. A move, a resize or a separation that would put two beams that are pinned to one band too close is refused, and so is a number of bands that leaves out a pinned one. The screen names the beams, so that you can unpin one and try again.
-
-## Minimums and shortfalls
-
-The town file may have a column `minimum_mbps`, from 0 to the town's demand. A blank cell means 0. If a file has no such column, but has a heading that contains "minimum" in any case of letters, it's refused with exit code 1. Only that word is looked for, so a heading such as `min_mbps` still goes unnoticed, and no town gets a minimum.
-
-    name,x_km,y_km,demand_mbps,minimum_mbps
-    Ash,0,0,1000,600
-    Birch,1,0,500,
-    Cedar,2,0,100,100
-
-Each town is served what it would get if Mbps were handed out one at a time, each to the worst-off town that can get it without any town getting less. Towns below their minimum are worst off, by the fraction of it that they have. The others go by the fraction that they have of their demand beyond the minimum, and ties go to the town that's earlier in the file. So one beam over these three gives them 800, 250 and 100 if it carries 1,150 Mbps, and 300, 0 and 50 if it carries 350.
-
-The screen counts the towns that are below their minimum, and lists them first.
-
-## How bands are chosen
-
-Bands that aren't pinned are chosen to meet the most Mbps of the minimums, then the most demand, and then to leave the fewest beams out. A list that opens with its own bands (see Files) keeps them until the next edit other than pinning, even if minimums were added since.
-
-An edit changes a beam's band only if it has to, or the plan would be worse without that change. Take any beam whose band changed, counting `none` as a band, and put its old one back, along with those of just the beams that must then go back to avoid a clash. Either that can't be done, or it makes the plan worse.
-
-Whenever better bands are looked for, a group of up to eight beams with no close neighbor outside it gets the best that there are, however large the map. For larger groups the search is of limited length, and may miss the best choice.
-
-## The report
-
-`--report` prints the plan that the screen would open with, as CSV with a row for each town. It needs no terminal, writes no file, and exits with 0 whether or not the minimums are met. The beam list has to exist. For the towns above and the beam of 350 Mbps:
-
-    $ tmp/main --report towns.csv beams.csv
-    name,demand_mbps,minimum_mbps,served_mbps,short_mbps,below_minimum_mbps,why,beams
-    Ash,1000,600,300,700,300,beams full,1A:300
-    Birch,500,0,0,500,0,beams full,
-    Cedar,100,100,50,50,50,beams full,1A:50
-
-## Files
-
-Both are CSV, with whole numbers. Places are kilometers east and north of any origin, up to 20,000 either way. A demand or a capacity is at most a billion Mbps. The towns may have other columns too. The example's demand is made up.
+The towns and the beam list are both CSV, with whole numbers. Places are kilometers east and north of any origin, up to 20,000 either way. A demand or a capacity is at most a billion Mbps. A town file looks like this, and may have other columns too:
 
     name,x_km,y_km,demand_mbps
     Madrid,0,0,1500
     Barcelona,490,108,950
 
-The beam list has each beam's band, which is a letter or `none`, and its load. Every row repeats the plan's two settings. If you've changed those and there are no beams, they have one row to themselves, as in `,,,,,,,2,400`. A row of empty cells, which is how a spreadsheet writes one that was cleared, is skipped, and a save leaves it out.
+To start with no beams, name a beam list that doesn't exist yet. A saved list has each beam's band, which is a letter or `none`, and its load:
 
     beam,x_km,y_km,radius_km,capacity_mbps,band,load_mbps,band_count,separation_km
-    1,0,0,60,1000,A,1000,4,200
-    2,480,120,60,1000,A*,950,4,200
+    1,0,0,60,1000,A*,1000,4,200
+    2,480,120,60,1000,A,950,4,200
 
-A list opens with exactly its own bands if none is blank and they break no rule: no clash, no band beyond `band_count`, and no `none` where a band is free. Its loads, its form and the town file make no difference. Better bands are looked for at the next edit, or on opening any other list.
+Every row repeats the plan's two settings. If you've changed those and there are no beams, they have a row to themselves, as in `,,,,,,,2,400`. A row of empty cells is skipped, and a save leaves it out.
 
-A `*` straight after the letter pins the beam, and you can type one by hand, as `A*` or `a*`. Anywhere else it's a bad band. A list is also refused, with exit code 1, if two beams that are pinned to one band are too close, or a beam is pinned to a band beyond `band_count`.
+## The finer rules
 
-A save first looks at what the file holds. It goes ahead if the file is missing or blank, or has just the text that the program last read or wrote there, or is about to write. Dates don't count. Otherwise, or if the file can't be read as text, it writes nothing, and a box says that the list was changed outside the program. There, `o` overwrites it with the plan on the screen, and Esc goes back, so that the next save looks again. Nothing is merged or reloaded. A change that's made in the instant between the look and the write may be missed, and lost.
+### Minimums
+A town can be promised part of its demand, in a column named `minimum_mbps`. A blank cell means 0. A town below its minimum shows as `▼`, and the screen counts such towns and lists them first.
 
-## What's proved
+Each town is served what it would get if Mbps were handed out one at a time, each to the worst-off town that can get it without any town getting less. Towns below their minimum are worst off, by the fraction of it that they have. The others go by the fraction that they have of their demand beyond the minimum. Ties go to the town that's earlier in the file. Here, one beam of 350 Mbps gives Ash and Cedar half of their minimums, and has nothing left for Birch:
 
-The proofs are about the plan that the program holds. Reading it from the files, and the text of the screen, the report and the saved list, are only tested.
+    $ tmp/main --report examples/minimums/towns.csv examples/minimums/beams.csv
+    name,demand_mbps,minimum_mbps,served_mbps,short_mbps,below_minimum_mbps,why,beams
+    Ash,1000,600,300,700,300,beams full,1A:300
+    Birch,500,0,0,500,0,beams full,
+    Cedar,100,100,50,50,50,beams full,1A:50
 
-These hold for every plan that the program can make (src/plan.stet). "Inside a spot" and "far enough apart" have definitions of their own (src/geometry_rules.stet), which the code is proved to match exactly.
-- Two beams never share a band if their spots touch, or their edges are closer than the separation. So no place on the map is under two beams of one band, and customers of two such beams are at least the separation apart.
-- A beam goes without a band only if its close neighbors use every one. One that's far enough from all the others always has a band.
-- The plan's list of towns left short has every such town once and no other. Those below their minimum come first, by most Mbps below it, and then the others by most Mbps short, with ties in the order of the file.
+If a town file lacks that column, but has a heading that contains "minimum" in any case of letters, it's refused with exit code 1. A heading such as `min_mbps` goes unnoticed, and no town gets a minimum.
 
-These are checked every time that demand is divided, since a library's flow solver proposes the division. It's proved that a division which passes the checks keeps these rules, and that no plan skips them. That the solver passes them is only tested. A failed check would cancel the key and report a bug, or stop the program if it were opening the files.
-- A beam without a band serves nobody, and no beam serves a town outside its spot.
-- No beam carries more than its capacity.
+### Bands
+One plan is better than another if it meets more Mbps of the minimums, then if it meets more demand, and then if it leaves fewer beams without a band. Fairness doesn't count. Every edit but pinning looks for better bands.
+
+A change of band interrupts customers, so an edit changes one only if it has to, or the plan would be worse without that change. That is, putting the old band back, along with those of just the beams that must then go back to avoid a clash, either can't be done or makes the plan worse.
+
+A list opens with exactly its own bands if none is blank and they break no rule, whatever its loads, its form or the towns. The rules are that no bands clash, none is beyond `band_count`, and no beam has `none` where a band is free. Any other list is put right on opening, and better bands are looked for.
+
+### Pins
+A pinned beam keeps its band even where another plan would be better, and unpinned beams give way to it. You can still move, resize or remove it, or set its capacity. Pinning and unpinning can be undone. A new beam starts unpinned, and one with no band can't be pinned.
+
+A pin shows as `*` on the map, in the table of beams and in the beam list, but not in the report. You can type one straight after a band's letter, as `A*` or `a*`. Anywhere else it's a bad band.
+
+An edit is refused if it would put two beams that are pinned to one band too close, or take away a band that's pinned. The screen names the beams, so that you can unpin one and try again. A list with either fault is refused with exit code 1.
+
+### Saving over someone else's changes
+A save goes ahead if the file is missing or blank, or has just the text that the program last read or wrote there, or is about to write. Dates don't count. If it holds anything else, or can't be read as text, a box asks first. There, `o` overwrites the file, and Esc goes back, so that the next save looks again. Nothing is merged or reloaded, and a change that's made in the instant between the look and the write may be lost.
+
+## Limits
+- A group of up to eight beams with no close neighbor outside it gets the best bands that there are, however large the map. For larger groups the search is limited, and may miss the best choice.
+- On a large map, one edit can change the bands of many distant beams, each for a gain. Pins prevent that.
+- An edit took about 60 ms with 2,000 towns and 100 beams, and about two seconds with 100,000 towns and 2,000 beams, when each town was under about one beam.
+- Heavy overlap can be slow. With 100,000 towns, 26 bands and 2,000 beams of radius 600 or 1,200, a list with blank bands took about a minute and a half to open, and an edit took about 20 s. It takes memory too: 2,000 beams that each covered all of 20,000 towns took 4 s and 2.6 GB.
+
+## What's proved, and what's only tested
+`stet prove` checks the proofs, and `stet test --scripts` runs the tests. The proofs are about the plan that the program holds. Reading it from the files, and the text of the screen, the report and the saved list, are only tested.
+
+**These are proved of every plan** (src/plan.stet):
+- Two beams never share a band if their spots touch, or their edges are closer than the separation. So no place is under two beams of one band.
+- A beam goes without a band only if its close neighbors use every one.
+- The list of towns left short has every such town once and no other. Those below their minimum come first, by most Mbps below it, and then the others by most Mbps short, with ties in the order of the file.
+
+**These are checked every time that demand is divided,** since a library's flow solver proposes the division. It's proved that a division which passes the checks keeps these rules, and that no plan skips them. That the solver passes them is only tested. A failed check would cancel the key and report a bug, or stop the program if it were opening the files.
+- A beam without a band serves nobody, and no beam serves a town outside its spot or carries more than its capacity.
 - Served and unserved demand add up exactly to each town's total.
-- With the bands as they are, no other division meets more demand. So minimums and fairness never lower the total.
-- The division is fair. However traffic is moved between beams, one town can get more only if another gets less, and losing even one Mbps would leave that town worse off than the first was. Fractions are compared exactly (src/need.stet, src/service_fairness.stet).
-- A town below its minimum can't get more without leaving another below its own, or further below. So no town keeps more than its minimum at that town's expense.
-- The reason that a plan gives for a shortfall is the true one. "Beams full" means that the town is under a beam with a band, and that every such beam is at its capacity.
+- With the bands as they are, no other division meets more demand.
+- One town can get more only if another gets less, and losing even one Mbps would leave that town worse off than the first was. So no town keeps more than its minimum at the expense of one that's below its own.
+- The reason that's given for a shortfall is the true one. "Beams full" means that the town is under a beam with a band, and that every such beam is at its capacity.
 
-These are proved of opening and editing a plan:
-- The search for better bands changes nothing but bands. It never moves, resizes, renumbers or drops a beam, or changes a capacity or a setting.
-- Apart from that search, working out a plan takes a band away only if a close neighbor has it too, or the band no longer exists.
-- Choosing bands never changes a pinned beam's band, or adds or drops a pin. So a list opens with the pins that were read from it, on their bands.
-- A pinned beam keeps its band through an edit. That's proved of the step that applies edits, for each beam that's still pinned afterwards. It's only tested that every edit uses that step, that only `p` drops a pin, and that undo and redo keep pins on their bands.
-- Pinning a beam changes no beam's band or load, and nothing that a town is served.
-- No plan has two pins too close on one band, or a pin on a band that doesn't exist. The check on pins finds just those two faults. That nothing else is refused because of pins is only tested.
+**These are proved of opening and editing:**
+- A list opens with the pins that were read from it, and with all of its bands if none was blank and they break no rule.
+- The search for better bands changes nothing but the bands of unpinned beams. Apart from that search, working out a plan takes a band away only if it clashes or no longer exists.
+- Pinning changes no band, no load and nothing that a town is served.
+- The step that applies an edit keeps the band of each beam that's still pinned afterwards. It's only tested that every edit uses that step, that only `p` adds or drops a pin, and that undo and redo keep pins on their bands.
+- The check on pins finds just the two faults under "Pins". That nothing else is refused because of pins is only tested.
 - A new beam gets the lowest number that's free.
-- A list opens with the bands that were read from it, whatever the towns want, if none was blank and they break no rule.
 
-These are proved of saving (src/saving.stet, src/main.stet):
-- Only one function writes a file. It writes the current plan's list to the file that it's given, and reports success only if the write succeeded.
-- A save reads that file first. It goes ahead if the file is missing or blank, already holds this list, or holds the program's own text. Otherwise it opens the box that asks whether to overwrite. The only other way to write is by `o` in that box.
+**These are proved of saving** (src/saving.stet, src/main.stet):
+- Only one function writes a file. It writes the current plan's list, and reports success only if the write succeeded.
+- A save goes ahead just when the file is missing or blank, already holds this list, or holds the program's own text. Otherwise it opens the box that asks, and the only other way to write is by `o` in that box.
 - The program's own text is the list that it last opened or saved, and any that it has failed to save since. Opening the box adds nothing to that. That no other key does is only tested.
 - With `--report`, the program neither takes over the terminal nor writes a file.
 
-These are only tested:
-- That each town gets just what handing out one Mbps at a time would give it, against a plain model, and that minimums and fairness change no beam's load (src/fair_shares.tests).
-- That every edit but pinning looks for better bands, that the search changes them only for the better in each part of the map, and that an unpinned beam that's moved into a clash gives way (src/app.tests, src/band_search.tests).
-- That an edit changes a band only if it has to, or the plan would be worse, against a plain model of putting each band back (src/retuning.tests).
-- That only `p` pins a beam, how a pin is shown and saved, and that a refused edit changes nothing (src/pins.tests, src/beam_list.tests, src/sessions.tests).
-- That a misspelled heading for the minimums is refused (src/towns.tests).
-- That a list opens as it would without its blank rows, and keeps its bands in another form, such as with CRLF (src/app.tests).
-- How good the search is. For a group of up to eight beams, it matches an exhaustive search, and does as well on a large map as alone (src/small_groups.tests, src/band_search.tests). The limited search that larger groups rely on matches an exhaustive one on 100 maps of 8 beams without minimums and 100 with them, both with no pins and with a few.
-- What each key asks for, undo, and the text of the screen, the report and the files. After generated keys, the table of beams, the saved list and a plain model have to agree, the list has to open as the same plan, and the plan has to show as unsaved just when quitting would lose something (src/sessions.tests).
-- What the box shows and what its keys do. With generated keys, outside changes and disk faults, the file and the screen have to agree with a plain model (src/outside_changes.tests).
-- That a save survives disk faults and power cuts, and that a signal prints the unsaved list even while edits are waiting (src/saving.tests, test/large_plan.py).
-
-With minimums, an edit took about 60 ms with 2,000 towns and 100 beams, and about two seconds with 100,000 towns and 2,000 beams (test/large_plan.py). Time and memory grow with the number of beams over each town: 2,000 beams that each covered all of 20,000 towns took 4 s and 2.6 GB.
+**Everything else is only tested,** including these:
+- Each town gets just what a plain model of handing out one Mbps at a time gives it, and minimums and fairness change no beam's load.
+- An edit changes no band needlessly, as judged by a plain model of putting each one back.
+- A group of up to eight beams gets bands as good as an exhaustive search finds. The limited search that larger groups rely on does as well on a few hundred maps of eight beams.
+- After generated keys, outside changes and disk faults, the screen and the saved list agree with plain models.
+- A save survives disk faults and power cuts, and a signal prints the unsaved list even while edits are waiting.

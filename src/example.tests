@@ -1,10 +1,17 @@
-// The example that README.md shows, whose list was saved before there were minimums.
+// The examples that README.md shows. The main one's list was saved before there were minimums.
+import system { FakeDisk }
 import ./app { App }
 import ./beam_list { format_beam_list }
+import ./csv_report { format_report }
+import ./driver { press, single_spaced }
 import ./towns { parse_towns }
+
+with Fs, Disk, FileInfo = FakeDisk.new()
 
 const town_file: Str = embed "../examples/towns.csv"
 const beam_file: Str = embed "../examples/beams.csv"
+const towns_with_minimums: Str = embed "../examples/minimums/towns.csv"
+const small_beam: Str = embed "../examples/minimums/beams.csv"
 
 fn served(app: App, name: Str) -> Int {
   at = app.plan.towns.value.find_where(town => town.name == name) else panic("there's no {name}")
@@ -46,4 +53,35 @@ test "a pin changes only its own cell of the list, and keeps beam 5 on C as beam
   for _ in 0..2 { app.add_beam(:wide, app.neediest_town()) }
   fifth = app.plan.layout.beams[4]
   expect fifth.tag() + fifth.mark() == if is_pinned { "5C*" } else { "5D" }
+}
+
+fn report_rows(towns: Str, list: Str) -> List<Text> {
+  format_report(App(parse_towns(towns), list).plan.value).lines()[1..].map(line => copy line)
+}
+
+test "README.md's first plan goes as it says, from opening to the report" {
+  run_as_written()
+  var app = App(parse_towns(town_file), beam_file)
+  pinned = single_spaced(press(edit app, "p"))
+  expect pinned.contains("[1A*]") and pinned.contains("Palma 290 no beam")
+  added = press(edit app, "n")
+  expect added.contains("Served 7,510 of")
+    and added.contains("Beam 9 at (544, -95), radius 60 km: band B")
+  expect press(edit app, "\x1b[D") != added and press(edit app, "u") == added
+
+  _ = press(edit app, "s")
+  expect report_rows(town_file, Fs.files["beams.csv"].utf8_lossy())[..4] == [
+    "Madrid,1500,0,1500,0,0,,1A:1000 4B:500",
+    "Barcelona,950,0,950,0,0,,2A:950",
+    "Lisboa,820,0,820,0,0,,3A:820",
+    "Valencia,560,0,523,37,0,beams full,6C:523",
+  ]
+}
+
+test "the example with minimums has the report that README.md shows" {
+  expect report_rows(towns_with_minimums, small_beam) == [
+    "Ash,1000,600,300,700,300,beams full,1A:300",
+    "Birch,500,0,0,500,0,beams full,",
+    "Cedar,100,100,50,50,50,beams full,1A:50",
+  ]
 }
